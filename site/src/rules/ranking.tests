@@ -1,0 +1,13 @@
+import ./samples { cross_deck }
+
+test "the best spot is where two shadows cross, and ties go in reading order" {
+  expect best_cells(cross_deck(), 3) == [Cell(0, 0), Cell(-1, 0), Cell(1, 0)]
+  expect cross_deck().total_dose(best_cells(cross_deck(), 3)) == 275 + 475 + 475
+}
+
+test "a deck with no tanks has best spots too, but no more of them than it has cells" {
+  bare = Deck { ..cross_deck(), tanks: [] }
+  expect best_cells(bare, 0).is_empty()
+  expect bare.total_dose(best_cells(bare, 2)) == 2000
+  expect best_cells(bare, 500).size == 137
+}
