@@ -1,6 +1,8 @@
 // A point or a direction, in meters from the middle of the deck. As on a canvas, y grows downward.
 pub data Vector { x: F64, y: F64 }
 
+pub const origin = Vector(0.0, 0.0)
+
 pub fn Vector.new(x: F64, y: F64) -> Vector { Vector { x, y } }
 
 // The unit vector that points this many degrees clockwise from straight up.
