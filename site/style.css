@@ -17,16 +17,13 @@
 }
 
 /* The stars are three grids whose sizes share no factor, so they never seem to repeat. */
-body {
+.game {
   background:
     radial-gradient(1px 1px at 30px 50px, #fff9, transparent) 0 0 / 157px 131px,
     radial-gradient(1px 1px at 140px 20px, #fffc, transparent) 0 0 / 233px 197px,
     radial-gradient(2px 2px at 80px 170px, #bcdbff, transparent) 0 0 / 419px 337px,
     radial-gradient(circle at 32% 45%, #1f2260, transparent 65%),
     var(--space);
-}
-
-.game {
   display: grid;
   grid-template-columns: minmax(0, calc(100dvh - 1rem)) minmax(20rem, 26rem);
   gap: 1.5rem;
@@ -40,6 +37,8 @@ body {
 
 canvas { display: block; width: 100%; height: auto; aspect-ratio: 1 }
 
+#deck { touch-action: none; cursor: pointer; user-select: none; -webkit-tap-highlight-color: transparent }
+
 .panel {
   display: grid;
   grid-template-columns: minmax(0, 1fr);
@@ -49,6 +48,27 @@ canvas { display: block; width: 100%; height: auto; aspect-ratio: 1 }
   border-radius: 20px;
   background: var(--glass);
 }
+
+.panel :is(h1, h2, h3, p, ul, ol, dl) { margin: 0 }
+
+.portrait { flex: none; width: 2rem }
+
+.roster { display: grid; grid-auto-flow: column; grid-auto-columns: minmax(0, 1fr); gap: 0.4rem }
+.roster .portrait { width: 3rem; max-width: 100% }
+
+.roster button {
+  display: grid;
+  justify-items: center;
+  gap: 0.1rem;
+  height: auto;
+  padding: 0.5rem 0;
+  border: 2px solid transparent;
+  background: #2a3460;
+}
+
+.roster button[aria-pressed="true"] { border-color: white; background: #44529a }
+
+.notice { min-height: 1.5em; color: var(--soft) }
 
 @media (max-aspect-ratio: 1), (max-width: 36rem) {
   .game {

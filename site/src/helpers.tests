@@ -1,15 +1,40 @@
 import test_tabs { BrowserTab, TestColor, css }
 
+import ./rules/cell { Cell }
 import ./rules/vector { Vector }
 
 pub const water_color = TestColor { r: 42, g: 169, b: 224, a: 255 }
 
 // Where a spot on the deck is on the canvas, which shows 18.4 meters with the ship in the middle.
 pub fn pixel_of(tab: BrowserTab, spot: Vector) -> Vector {
-  spot.plus(Vector(9.2, 9.2)).times(tab.bounding_box(css("canvas")).width / 18.4)
+  spot.plus(Vector(9.2, 9.2)).times(tab.bounding_box(css("#deck")).width / 18.4)
 }
 
 pub fn color_at(tab: BrowserTab, spot: Vector) -> TestColor {
   pixel = pixel_of(tab, spot)
-  tab.color_at(css("canvas"), pixel.x, pixel.y)
+  tab.color_at(css("#deck"), pixel.x, pixel.y)
+}
+
+pub fn point_at(tab: BrowserTab, cell: Cell) {
+  pixel = pixel_of(tab, cell.center())
+  tab.point_at(css("#deck"), pixel.x, pixel.y)
+}
+
+pub fn drag(tab: BrowserTab, from: Cell, to: Cell) {
+  point_at(tab, from)
+  tab.pointer_down()
+  point_at(tab, to)
+  tab.pointer_up()
+}
+
+pub fn click_cell(tab: BrowserTab, cell: Cell) { drag(tab, cell, cell) }
+
+// The canvas's label says where everyone is, as in "Vega is in G7."
+pub fn expect_crew_in(tab: BrowserTab, cells: [Cell]) {
+  label = tab.attribute(css("#deck"), "aria-label") else ""
+  for member, cell in cells {
+    expect label.contains(
+      "{["Vega", "Bolt", "Zib", "Juno", "Biscuit"][member]} is in {cell.name()}."
+    )
+  }
 }

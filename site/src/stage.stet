@@ -1,24 +1,70 @@
-// The canvas, and the loop that keeps it moving.
+// The canvas: its pointer, and the loop that keeps it moving.
 import browser
 
-import ./paint/flare
-import ./paint/shapes
-import ./paint/ship
-import ./rules/shipyard
+import ./cast { character }
+import ./game
+import ./paint/shapes { view_width }
+import ./rules/cell { Cell }
+import ./rules/vector { Vector }
+import ./scene
+
+// A hidden tab gets no frames. Counting at most this much of a gap pauses the game meanwhile.
+const longest_frame_ms = 250.0
+
+// The pointer that's down on the deck. Any other fingers are ignored until it lifts.
+var held_pointer: Int? = none
 
 pub view Stage() {
-  <canvas id="deck" role="img" aria-label="The deck" on.mount={await animate(element)}></canvas>
+  <canvas
+    id="deck"
+    role="img"
+    aria-label={describe(game.round.crew)}
+    on.pointerdown={press(event)}
+    on.pointermove={follow(event)}
+    on.pointerup={release(event)}
+    on.pointercancel={@held_pointer = none}
+    on.mount={await animate(element)}
+  ></canvas>
+}
+
+fn describe(crew: [Cell]) -> Text {
+  var text = "The deck."
+  for member, cell in crew { text.add(" {character(member).label} is in {cell.name()}.") }
+  text
+}
+
+// A press selects whoever is under it, and a release sends the selected one there. That one rule
+// gives a click on a tile, a drag, and a finger that slides around before it lifts.
+fn press(event: PointerEvent) {
+  if event.button != 0 or is_another_held(event) { return }
+  game.point_at(cell_under(event))
+  @held_pointer = event.id
+  if game.round.crew.find(cell_under(event)) is some(member) { game.select(member) }
+}
+
+fn follow(event: PointerEvent) {
+  if not is_another_held(event) { game.point_at(cell_under(event)) }
+}
+
+fn release(event: PointerEvent) {
+  if @held_pointer != event.id { return }
+  @held_pointer = none
+  game.send_selected(cell_under(event))
+}
+
+fn is_another_held(event: PointerEvent) -> Bool { @held_pointer is some(id) and id != event.id }
+
+fn cell_under(event: PointerEvent) -> Cell {
+  Cell.around(Vector(event.x / event.width - 0.5, event.y / event.height - 0.5).times(view_width))
 }
 
 fn animate(canvas: HTMLCanvasElement) {
   pen = canvas.get_context("2d") else return
-  deck = shipyard.build_round(1, 3).deck
+  var last_frame = await Window.next_frame()
   loop {
-    time = await Window.next_frame() / 1000.0
-    shapes.begin_frame(pen)
-    ship.draw_hull(pen, "#8fa0dc")
-    ship.draw_tiles(pen, deck.free_cells())
-    for tank in deck.tanks { ship.draw_tank(pen, tank, time) }
-    flare.draw_beam_signs(pen, deck.beams, time)
+    now = await Window.next_frame()
+    game.advance(min(now - last_frame, longest_frame_ms) / 1000.0)
+    last_frame = now
+    scene.draw(pen, now / 1000.0)
   }
 }

@@ -1,11 +1,90 @@
-import test_tabs { open_tab, wait }
+import test_tabs { BrowserTab, css, open_tab, wait }
 
-import ./helpers { color_at, water_color }
+import ./helpers { click_cell, color_at, drag, expect_crew_in, pixel_of, point_at, water_color }
+import ./rules/shipyard
 
-test "tanks are drawn where the rules have them, and a hollow one is dry inside" with test_tabs {
+with test_tabs
+
+const round = shipyard.build_round(1, 3)
+const start = round.crew
+const best = round.outcome().best
+const spare = round.deck.free_cells().filter(cell => not start.has(cell) and not best.has(cell))[0]
+
+fn open_deck() -> BrowserTab {
   tab = open_tab("/")
-  wait(100ms)
-  for tank in shipyard.build_round(1, 3).deck.tanks {
+  tab.set_frame_rate(4)
+  wait(1s)
+  tab
+}
+
+fn touch(tab: BrowserTab, cell: Cell, finger: Int = 1) {
+  pixel = pixel_of(tab, cell.center())
+  tab.finger_down(css("#deck"), pixel.x, pixel.y, finger)
+}
+
+test "tanks are drawn where the rules have them, and a hollow one is dry inside" {
+  tab = open_deck()
+  for tank in round.deck.tanks {
     expect (color_at(tab, tank.center) == water_color) == (tank.shape is not :hollow(_, _))
   }
+}
+
+test "each click places the next of the crew, who is then drawn there" {
+  tab = open_deck()
+  for cell in best { click_cell(tab, cell) }
+  expect_crew_in(tab, best)
+  wait(1s)
+  forehead = color_at(tab, best[1].center().plus(Vector(0.0, -0.28)))
+  expect (forehead.r, forehead.g, forehead.b) == (0x8f, 0xf3, 0xff)
+}
+
+test "once everyone has moved, another click moves only the last of them" {
+  tab = open_deck()
+  for cell in best + [spare] { click_cell(tab, cell) }
+  expect_crew_in(tab, best[..best.size - 1] + [spare])
+}
+
+test "someone can be moved out of turn by a drag, a click or their button" {
+  tab = open_deck()
+  drag(tab, start[1], best[0])
+  expect_crew_in(tab, [start[0], best[0]])
+  click_cell(tab, best[0])
+  click_cell(tab, best[1])
+  expect_crew_in(tab, [start[0], best[1]])
+  tab.click("Bolt")
+  click_cell(tab, spare)
+  expect_crew_in(tab, [start[0], spare])
+}
+
+test "a drop on a crewmate, a tank or open space is refused, and doesn't use up the turn" {
+  tab = open_deck()
+  drag(tab, start[0], start[1])
+  expect tab.is_visible("Bolt is already there.")
+  click_cell(tab, Cell.around(round.deck.tanks.reversed()[0].center))
+  expect tab.is_visible("Vega can't stand there. Pick a floor tile.")
+  drag(tab, start[0], Cell(8, 8))
+  expect_crew_in(tab, start)
+  click_cell(tab, spare)
+  expect_crew_in(tab, [spare, start[1]])
+}
+
+test "a right click or an interrupted touch moves nobody" {
+  tab = open_deck()
+  point_at(tab, best[0])
+  tab.right_click(css("#deck"))
+  touch(tab, best[0])
+  tab.cancel_touch()
+  expect_crew_in(tab, start)
+  touch(tab, spare)
+  tab.finger_up()
+  expect_crew_in(tab, [spare, start[1]])
+}
+
+test "a second finger is ignored while the first is down" {
+  tab = open_deck()
+  touch(tab, best[0])
+  touch(tab, spare, finger: 2)
+  tab.finger_up(finger: 2)
+  tab.finger_up()
+  expect_crew_in(tab, [best[0], start[1]])
 }

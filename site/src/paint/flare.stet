@@ -1,8 +1,10 @@
-// The signs around the hull that say where each beam comes from, and how strong it is.
+// Signs and lines that show where each beam comes from, and how strong it is.
 import browser
 
 import ../rules/deck { Beam }
 import ../rules/shipyard { hull_radius }
+import ../rules/tank { Ray }
+import ../rules/vector { Vector }
 import ./shapes { Pen, disk, fill, ink, label, stroke, trace_line, trace_star }
 
 pub table beam_color(index: Int) -> Literal {
@@ -39,4 +41,19 @@ fn draw_sun(pen: Pen, beam: Beam, color: Str, time: F64) {
   fill(pen, color)
   disk(pen, center, radius - 0.06, "rgb(255 255 255 / 0.4)")
   label(pen, "{beam.strength}", center, radius * 1.05, ink)
+}
+
+// The rays that would reach a spot. They help the eye, and say nothing about the water.
+pub fn draw_sight_lines(pen: Pen, beams: [Beam], spot: Vector) {
+  for index, beam in beams {
+    ray = beam.ray_from(spot)
+    trace_line(pen, [ray.at(0.4), ray.at(distance_to_hull(ray) + 0.4)])
+    stroke(pen, ink, 0.13)
+    stroke(pen, beam_color(index), 0.06)
+  }
+}
+
+fn distance_to_hull(ray: Ray) -> F64 {
+  aside = ray.origin.dot(ray.direction.across())
+  (hull_radius * hull_radius - aside * aside).sqrt() - ray.origin.dot(ray.direction)
 }

@@ -6,7 +6,7 @@ import ../rules/cell { Cell }
 import ../rules/shipyard { hull_radius }
 import ../rules/tank { Tank }
 import ../rules/vector { Vector, origin }
-import ./shapes { Pen, disk, fill, ink, stroke, trace_box, trace_circle, trace_line }
+import ./shapes { Pen, disk, fill, ink, label, stroke, trace_box, trace_circle, trace_line }
 
 const water = "#2aa9e0"
 const tank_wall = "#c4f1ff"
@@ -27,6 +27,7 @@ pub fn draw_tiles(pen: Pen, free_cells: [Cell]) {
   for cell in free_cells {
     trace_tile(pen, cell)
     fill(pen, "#323d69")
+    label(pen, cell.name(), cell.center(), 0.24, "#56628f")
   }
 }
 

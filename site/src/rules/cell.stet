@@ -15,6 +15,13 @@ pub fn Cell.around(point: Vector) -> Cell {
 
 pub fn Cell.center(self) -> Vector { Vector(F64(@column), F64(@row)) }
 
+// The name that's painted on a floor cell, as on a chessboard. The middle one is G7.
+pub fn Cell.name(self) -> Text {
+  require @is_floor()
+
+  "{Char("ABCDEFGHIJKLM"[@column + reach])}{@row + reach + 1}"
+}
+
 // A cell is part of the floor if its center is within `reach` and a half meters of the middle.
 pub fn Cell.is_floor(self) -> Bool {
   -reach <= @column <= reach
