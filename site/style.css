@@ -37,7 +37,8 @@
 
 canvas { display: block; width: 100%; height: auto; aspect-ratio: 1 }
 
-#deck { touch-action: none; cursor: pointer; user-select: none; -webkit-tap-highlight-color: transparent }
+#deck { user-select: none; -webkit-tap-highlight-color: transparent }
+#deck.live { touch-action: none; cursor: pointer }
 
 .panel {
   display: grid;
@@ -69,6 +70,38 @@ canvas { display: block; width: 100%; height: auto; aspect-ratio: 1 }
 .roster button[aria-pressed="true"] { border-color: white; background: #44529a }
 
 .notice { min-height: 1.5em; color: var(--soft) }
+
+.panel h1 { font-size: 0.8rem; letter-spacing: 0.08em; text-transform: uppercase; color: var(--water) }
+.panel h2 { font-size: 1.5rem; line-height: 1.2 }
+.panel hgroup p, .hint { font-size: 0.875rem; color: var(--soft) }
+.lead { font-size: 1.05rem; line-height: 1.45 }
+
+button.go {
+  height: auto;
+  padding: 0.75rem 1.5rem;
+  border: 0;
+  border-radius: 2rem;
+  background: var(--sun);
+  box-shadow: 0 4px 0 #b3770a;
+  color: var(--space);
+  font-size: 1.05rem;
+  font-weight: 700;
+}
+
+button.go:hover:enabled { background: #ffd76a }
+button.go:active:enabled { translate: 0 3px; box-shadow: 0 1px 0 #b3770a }
+
+.overlay { position: absolute; inset: 15%; display: grid; place-content: center; justify-items: center; gap: 1.25rem }
+.lineup { display: flex }
+.lineup .portrait { width: 13vmin }
+
+.figures { display: grid; grid-auto-flow: column; grid-auto-columns: 1fr; grid-template-columns: none; gap: 0.5rem }
+.figures div { display: block; padding: 0.5rem; border-radius: var(--radius); background: #0a0e2288; text-align: center }
+.figures dt { font-size: 0.8rem; color: var(--soft) }
+.figures dd { margin: 0; font-size: 1.5rem; font-weight: 700 }
+
+.countdown { font-size: clamp(2.5rem, 12vmin, 6rem); font-weight: 800; line-height: 1; text-align: center }
+.countdown.urgent { color: var(--alarm) }
 
 @media (max-aspect-ratio: 1), (max-width: 36rem) {
   .game {

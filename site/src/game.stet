@@ -1,15 +1,46 @@
 // The state of play, and every way that it changes.
 import ./cast { character }
 import ./rules/cell { Cell }
+import ./rules/levels { levels }
 import ./rules/shipyard
 import ./rules/vector { Vector }
 
-pub var round = shipyard.build_round(1, 3)
+pub const warning_seconds = 10.0
+
+// The crew can be moved only during the warning. While the shutters are opening they can't, so a
+// double click on the button that opens them doesn't send anyone anywhere.
+pub type Phase = briefing | opening | warning | strike | results
+
+pub var phase = Phase.briefing
+pub var seconds_in_phase = 0.0
+
+// How long a phase lasts and what follows it. The others wait for the player.
+table timing(phase: Phase) -> (F64, Phase)? {
+  :opening => some((0.5, :warning))
+  :warning => some((warning_seconds, :strike))
+  :strike  => some((1.5, :results))
+  else     => none
+}
+
+// How far a timed phase has got, from 0 to 1.
+pub live progress = if timing(@phase) is some((length, _)) {
+  @seconds_in_phase / length
+} else {
+  0.0
+}
+
+pub live seconds_left = (warning_seconds - @seconds_in_phase).ceil().to_int_clamped()
+
+pub var level_index: Size = 0
+pub live level = levels[@level_index]
+
+pub var round = shipyard.build_round(1, @level_index)
+pub live outcome = @round.outcome()
 pub live free_cells = @round.deck.free_cells()
 
 // Who will go to the next cell that's picked, and who hasn't been moved yet.
 pub var selected: Size = 0
-var waiting: List<Size> = [0, 1, 2]
+var waiting: List<Size> = List.filled_by(@round.crew.size, member => member)
 
 // The floor cell that the player is pointing at.
 pub var cursor: Cell? = none
@@ -19,6 +50,21 @@ pub var notice = ""
 
 // Where each of the crew is drawn. They run after their cells, but only the cells count.
 pub var figures: List<Vector> = @round.crew.map(cell => cell.center())
+
+fn enter(next: Phase) {
+  @phase = next
+  @seconds_in_phase = 0.0
+}
+
+pub fn open_shutters() {
+  if @phase != :briefing { return }
+  select(0)
+  enter(:opening)
+}
+
+pub fn end_warning() {
+  if @phase == :warning { enter(:strike) }
+}
 
 pub fn point_at(cell: Cell) {
   @cursor = if cell.is_floor() { cell } else { none }
@@ -31,6 +77,7 @@ pub fn select(member: Size) {
 }
 
 pub fn send_selected(cell: Cell) {
+  if @phase != :warning { return }
   name = character(@selected).label
   if @round.send(@selected, cell) {
     @notice = "{name} runs to {cell.name()}."
@@ -50,6 +97,12 @@ fn select_next() {
 }
 
 pub fn advance(seconds: F64) {
+  @seconds_in_phase += seconds
+  if timing(@phase) is some((length, next)) and @seconds_in_phase >= length { enter(next) }
+  move_figures(seconds)
+}
+
+fn move_figures(seconds: F64) {
   caught_up = 1.0 - (-14.0 * seconds).exp()
   for member, cell in @round.crew {
     gap = cell.center().minus(@figures[member])

@@ -1,4 +1,4 @@
-import test_tabs { BrowserTab, TestColor, css }
+import test_tabs { BrowserTab, TestColor, becomes_true, css, open_tab }
 
 import ./rules/cell { Cell }
 import ./rules/vector { Vector }
@@ -37,4 +37,22 @@ pub fn expect_crew_in(tab: BrowserTab, cells: [Cell]) {
       "{["Vega", "Bolt", "Zib", "Juno", "Biscuit"][member]} is in {cell.name()}."
     )
   }
+}
+
+pub fn open_briefing() -> BrowserTab {
+  tab = open_tab("/")
+  tab.set_frame_rate(4)
+  tab
+}
+
+pub fn open_shutters(tab: BrowserTab) {
+  tab.click("Open the shutters")
+  expect becomes_true(1s, () => not tab.is_disabled("Brace now"))
+}
+
+// The first deck of voyage 1, just as its warning begins.
+pub fn open_deck() -> BrowserTab {
+  tab = open_briefing()
+  open_shutters(tab)
+  tab
 }

@@ -17,6 +17,7 @@ var held_pointer: Int? = none
 pub view Stage() {
   <canvas
     id="deck"
+    class.live={game.phase == :warning}
     role="img"
     aria-label={describe(game.round.crew)}
     on.pointerdown={press(event)}
@@ -38,6 +39,7 @@ fn describe(crew: [Cell]) -> Text {
 fn press(event: PointerEvent) {
   if event.button != 0 or is_another_held(event) { return }
   game.point_at(cell_under(event))
+  if game.phase != :warning { return }
   @held_pointer = event.id
   if game.round.crew.find(cell_under(event)) is some(member) { game.select(member) }
 }

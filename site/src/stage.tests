@@ -1,21 +1,16 @@
-import test_tabs { BrowserTab, css, open_tab, wait }
+import test_tabs { BrowserTab, css, wait }
 
-import ./helpers { click_cell, color_at, drag, expect_crew_in, pixel_of, point_at, water_color }
+import ./helpers {
+  click_cell, color_at, drag, expect_crew_in, open_deck, pixel_of, point_at, water_color,
+}
 import ./rules/shipyard
 
 with test_tabs
 
-const round = shipyard.build_round(1, 3)
+const round = shipyard.build_round(1, 0)
 const start = round.crew
 const best = round.outcome().best
 const spare = round.deck.free_cells().filter(cell => not start.has(cell) and not best.has(cell))[0]
-
-fn open_deck() -> BrowserTab {
-  tab = open_tab("/")
-  tab.set_frame_rate(4)
-  wait(1s)
-  tab
-}
 
 fn touch(tab: BrowserTab, cell: Cell, finger: Int = 1) {
   pixel = pixel_of(tab, cell.center())
@@ -87,4 +82,14 @@ test "a second finger is ignored while the first is down" {
   tab.finger_up(finger: 2)
   tab.finger_up()
   expect_crew_in(tab, [best[0], start[1]])
+}
+
+test "a drag that's still going when the flare strikes comes too late" {
+  tab = open_deck()
+  point_at(tab, start[0])
+  tab.pointer_down()
+  point_at(tab, best[0])
+  wait(10500ms)
+  tab.pointer_up()
+  expect_crew_in(tab, start)
 }

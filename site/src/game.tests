@@ -1,0 +1,56 @@
+import test_tabs { css, role, wait }
+
+import ./helpers { click_cell, color_at, expect_crew_in, open_briefing, open_deck, water_color }
+
+with test_tabs
+
+const first = shipyard.build_round(1, 0)
+const best = first.outcome().best
+
+test "the deck is hidden, and no time runs, until the shutters open" {
+  tab = open_briefing()
+  wait(11s)
+  expect tab.texts(css(".figures dd")) == ["2", "2", "10"]
+  expect first.deck.tanks.all(tank => color_at(tab, tank.center) != water_color)
+  helpers.open_shutters(tab)
+  expect tab.texts(role(:timer)) == ["10"]
+}
+
+test "the flare strikes after ten seconds, and finds the crew where they stood" {
+  tab = open_deck()
+  wait(9500ms)
+  expect tab.texts(role(:timer)) == ["1"]
+  wait(750ms)
+  expect tab.texts(role(:timer)) == ["Flare!"]
+  wait(2s)
+  expect tab.texts(css(".figures dd")).last() == "0"
+}
+
+test "bracing ends the warning early, and nobody can move after that" {
+  tab = open_deck()
+  for cell in best { click_cell(tab, cell) }
+  tab.click("Brace now")
+  click_cell(tab, first.crew[0])
+  wait(2s)
+  click_cell(tab, first.crew[0])
+  expect_crew_in(tab, best)
+  expect tab.texts(css(".figures dd")).last() == "100"
+}
+
+test "the countdown waits while the tab is hidden" {
+  tab = open_deck()
+  wait(2250ms)
+  tab.hide()
+  wait(1m)
+  tab.show()
+  wait(250ms)
+  expect tab.texts(role(:timer)) == ["8"]
+}
+
+test "a double click on the shutters' button moves nobody" {
+  tab = open_briefing()
+  tab.double_click("Open the shutters")
+  wait(1s)
+  expect_crew_in(tab, first.crew)
+  expect tab.is_visible("Where should Vega go?")
+}

@@ -1,0 +1,29 @@
+// The calm before a flare. The shutters are closed, so there's no way to study the deck early.
+import ../cast { character }
+import ../game
+import ./portrait { Portrait }
+
+// This sits on the shutters, so that the pointer is already over the deck when they open.
+pub view AlarmButton() {
+  <div class="overlay">
+    <div class="lineup">
+      for member in 0..game.round.crew.size {
+        <Portrait who={character(member)} mood={:cheerful}/>
+      }
+    </div>
+    <button class="go" autofocus on.click={game.open_shutters()}>"Open the shutters"</button>
+  </div>
+}
+
+pub view Briefing() {
+  <p class="lead">{game.level.advice}</p>
+  <dl class="figures">
+    <div><dt>"Crew"</dt><dd>"{game.round.crew.size}"</dd></div>
+    <div><dt>"Beams"</dt><dd>"{game.round.deck.beams.size}"</dd></div>
+    <div><dt>"Seconds"</dt><dd>{game.warning_seconds.to_fixed(0)}</dd></div>
+  </dl>
+  <p class="hint">
+    "Pick a floor tile for each of the crew in turn, or drag them. The number on each sun is that "
+    "beam's strength, and every meter of water halves it. Tiles are a meter apart."
+  </p>
+}
