@@ -103,6 +103,10 @@ button.go:active:enabled { translate: 0 3px; box-shadow: 0 1px 0 #b3770a }
 .countdown { font-size: clamp(2.5rem, 12vmin, 6rem); font-weight: 800; line-height: 1; text-align: center }
 .countdown.urgent { color: var(--alarm) }
 
+.legend { display: flex; align-items: center; gap: 0.5rem; font-size: 0.8rem; color: var(--soft); white-space: nowrap }
+.legend .ramp { flex: 1; height: 0.7rem; border-radius: 1rem; outline: 1px solid var(--edge); background: linear-gradient(to right, #0e0c34, #441874, #90287e, #dc4a64, #fa905c, #fdde96) }
+.legend .frame { width: 0.9rem; height: 0.9rem; margin-left: 0.5rem; border: 2px solid var(--safe); border-radius: 4px }
+
 @media (max-aspect-ratio: 1), (max-width: 36rem) {
   .game {
     grid-template-columns: minmax(0, 66svh);

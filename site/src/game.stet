@@ -36,7 +36,9 @@ pub live level = levels[@level_index]
 
 pub var round = shipyard.build_round(1, @level_index)
 pub live outcome = @round.outcome()
-pub live free_cells = @round.deck.free_cells()
+pub live deck = @round.deck
+pub live free_cells = @deck.free_cells()
+pub live cell_doses = @free_cells.map(cell => (cell, @deck.dose(cell)))
 
 // Who will go to the next cell that's picked, and who hasn't been moved yet.
 pub var selected: Size = 0

@@ -1,4 +1,4 @@
-import test_tabs { BrowserTab, TestColor, becomes_true, css, open_tab }
+import test_tabs { BrowserTab, TestColor, becomes_true, css, open_tab, wait }
 
 import ./rules/cell { Cell }
 import ./rules/vector { Vector }
@@ -55,4 +55,9 @@ pub fn open_deck() -> BrowserTab {
   tab = open_briefing()
   open_shutters(tab)
   tab
+}
+
+pub fn brace(tab: BrowserTab) {
+  tab.click("Brace now")
+  wait(2s)
 }

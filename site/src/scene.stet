@@ -5,36 +5,78 @@ import ./cast { character }
 import ./game
 import ./paint/crew
 import ./paint/flare
+import ./paint/heat
 import ./paint/shapes { Pen, stroke, trace_circle }
 import ./paint/ship
 import ./paint/shutters
+
+var exposure_map: OffscreenCanvas? = none
+
+task paint_exposure_map {
+  restart on game.deck
+
+  @exposure_map = heat.exposure_map(game.deck)
+}
 
 // `time` is in seconds, and only drives decoration.
 pub fn draw(pen: Pen, time: F64) {
   shapes.begin_frame(pen)
   ship.draw_hull(pen, if game.phase is :warning | :strike { "#ff6b6b" } else { "#8fa0dc" })
-  if game.phase != :briefing { draw_deck(pen, time) }
-  if game.phase is :briefing | :opening { shutters.draw_shutters(pen, game.progress.powi(2)) }
+  match game.phase {
+    :briefing => shutters.draw_shutters(pen, 0.0)
+    :opening => {
+      draw_hiding(pen, time)
+      shutters.draw_shutters(pen, game.progress.powi(2))
+    }
+    :warning => {
+      shutters.draw_countdown(pen, 1.0 - game.progress)
+      draw_hiding(pen, time)
+    }
+    :strike => draw_strike(pen, time)
+    :results => draw_results(pen, time)
+  }
 }
 
-fn draw_deck(pen: Pen, time: F64) {
-  if game.phase == :warning { shutters.draw_countdown(pen, 1.0 - game.progress) }
+fn draw_hiding(pen: Pen, time: F64) {
   ship.draw_tiles(pen, game.free_cells)
-  for tank in game.round.deck.tanks { ship.draw_tank(pen, tank, time) }
-  if game.phase == :warning { draw_cursor(pen) }
+  draw_tanks_and_beams(pen, time)
+  draw_cursor(pen)
   draw_crew(pen, time)
-  flare.draw_beam_signs(pen, game.round.deck.beams, time)
+}
+
+fn draw_strike(pen: Pen, time: F64) {
+  ship.draw_tiles(pen, game.free_cells)
+  pen.global_alpha = game.progress
+  draw_exposure(pen)
+  pen.global_alpha = 1
+  draw_tanks_and_beams(pen, time)
+  draw_crew(pen, time)
+}
+
+fn draw_results(pen: Pen, time: F64) {
+  draw_exposure(pen)
+  draw_tanks_and_beams(pen, time)
+  for cell in game.outcome.best { heat.draw_best_frame(pen, cell) }
+  draw_crew(pen, time)
+  for index, cell in game.outcome.best { heat.draw_best_rank(pen, cell, index + 1) }
+}
+
+fn draw_exposure(pen: Pen) {
+  if @exposure_map is some(map) { heat.draw_map(pen, map) }
+  for (cell, dose) in game.cell_doses { heat.draw_dose(pen, cell, dose) }
+}
+
+fn draw_tanks_and_beams(pen: Pen, time: F64) {
+  for tank in game.deck.tanks { ship.draw_tank(pen, tank, time) }
+  flare.draw_beam_signs(pen, game.deck.beams, time)
 }
 
 fn draw_cursor(pen: Pen) {
   cell = game.cursor else return
-  is_free = game.round.deck.is_free(cell)
-  if is_free {
-    flare.draw_sight_lines(pen, game.round.deck.beams, cell.center())
-  }
-
+  is_free = game.deck.is_free(cell)
+  if is_free { flare.draw_sight_lines(pen, game.deck.beams, cell.center()) }
   ship.trace_tile(pen, cell)
-  stroke(pen, if is_free { "white" } else { "rgb(255 255 255 / 0.25)" }, 0.07)
+  stroke(pen, if is_free { "white" } else { "rgb(255 255 255 / 0.4)" }, 0.07)
 }
 
 fn draw_crew(pen: Pen, time: F64) {

@@ -39,7 +39,6 @@ fn draw_sun(pen: Pen, beam: Beam, color: Str, time: F64) {
   trace_star(pen, center, 12, radius + 0.2, radius, turn: time * 12.0)
   stroke(pen, ink, 0.08)
   fill(pen, color)
-  disk(pen, center, radius - 0.06, "rgb(255 255 255 / 0.4)")
   label(pen, "{beam.strength}", center, radius * 1.05, ink)
 }
 

@@ -1,6 +1,7 @@
 // The panel after a flare, which compares the crew's spots with the best ones.
 import ../game
 import ../wording { units }
+import ./legend { Legend }
 
 pub view Results() {
   <dl class="figures">
@@ -8,4 +9,5 @@ pub view Results() {
     <div><dt>"Best possible"</dt><dd>{units(game.outcome.best_dose)}</dd></div>
     <div><dt>"Score"</dt><dd>"{game.outcome.score}"</dd></div>
   </dl>
+  <Legend/>
 }

@@ -1,0 +1,86 @@
+// The reveal: the whole deck painted by exposure, with each free cell's dose written on it.
+import browser
+
+import ../rules/cell { Cell }
+import ../rules/deck { Deck }
+import ../rules/shielding { Dose }
+import ../rules/shipyard { hull_radius }
+import ../rules/vector { Vector, origin }
+import ./shapes { Pen, fill, ink, label, stroke, trace_circle }
+import ./ship { trace_tile }
+
+const best_color = "#5dffb5"
+
+// The colors of 0, 20, 40, 60, 80 and 100 units. Each is lighter than the last, so the map can be
+// read without telling hues apart. The legend in style.css has the same ones.
+const ramp = [
+  [14, 12, 52],
+  [68, 24, 116],
+  [144, 40, 126],
+  [220, 74, 100],
+  [250, 144, 92],
+  [253, 222, 150],
+]
+
+const ramp_step = 200
+
+// With a whole number of samples to the meter, one falls exactly on the center of each cell.
+const samples_per_meter = 15
+const samples_to_hull = (hull_radius * F64(samples_per_meter)).ceil().to_int_clamped()
+const map_size = samples_to_hull * 2 + 1
+
+// This takes tens of thousands of doses, so it's done once for each deck and not for each frame.
+pub fn exposure_map(deck: Deck) -> OffscreenCanvas {
+  var pixels = List<u8>()
+  for row in -samples_to_hull..=samples_to_hull {
+    for column in -samples_to_hull..=samples_to_hull {
+      spot = Vector(F64(column) / F64(samples_per_meter), F64(row) / F64(samples_per_meter))
+      add_pixel(edit pixels, deck.dose_at(spot))
+    }
+  }
+
+  map = OffscreenCanvas(map_size, map_size)
+  pen = map.get_context("2d") else panic("a new canvas has no 2D context")
+  pen.put_image_data(ImageData(Uint8ClampedArray(pixels), map_size), 0, 0)
+  map
+}
+
+fn add_pixel(edit pixels: List<u8>, dose: Dose) {
+  band = min(dose / ramp_step, ramp.size - 2)
+  for channel in 0..3 {
+    (low, high) = (ramp[band][channel], ramp[band + 1][channel])
+    pixels.push(u8(low + (high - low) * (dose - band * ramp_step) / ramp_step))
+  }
+
+  pixels.push(255)
+}
+
+pub fn draw_map(pen: Pen, map: OffscreenCanvas) {
+  width = F64(map_size) / F64(samples_per_meter)
+  pen.save()
+  trace_circle(pen, origin, hull_radius)
+  pen.clip()
+  pen.draw_image(map, -width / 2.0, -width / 2.0, width, width)
+  pen.restore()
+}
+
+pub fn draw_dose(pen: Pen, cell: Cell, dose: Dose) {
+  is_bright = dose > 600
+  trace_tile(pen, cell)
+  stroke(pen, if is_bright { "rgb(10 14 34 / 0.22)" } else { "rgb(255 255 255 / 0.2)" }, 0.025)
+  label(pen, "{(dose + 5) / 10}", cell.center(), 0.36, if is_bright { ink } else { "white" })
+}
+
+pub fn draw_best_frame(pen: Pen, cell: Cell) {
+  trace_tile(pen, cell)
+  stroke(pen, ink, 0.17)
+  stroke(pen, best_color, 0.09)
+}
+
+pub fn draw_best_rank(pen: Pen, cell: Cell, rank: Int) {
+  corner = cell.center().plus(Vector(0.44, -0.44))
+  trace_circle(pen, corner, 0.23)
+  stroke(pen, ink, 0.08)
+  fill(pen, best_color)
+  label(pen, "{rank}", corner, 0.32, ink)
+}
