@@ -43,7 +43,7 @@ canvas { display: block; width: 100%; height: auto; aspect-ratio: 1 }
 .panel {
   display: grid;
   grid-template-columns: minmax(0, 1fr);
-  gap: 1rem;
+  gap: 0.8rem;
   padding: 1.25rem 1.5rem;
   border: 1px solid var(--edge);
   border-radius: 20px;
@@ -106,6 +106,21 @@ button.go:active:enabled { translate: 0 3px; box-shadow: 0 1px 0 #b3770a }
 .legend { display: flex; align-items: center; gap: 0.5rem; font-size: 0.8rem; color: var(--soft); white-space: nowrap }
 .legend .ramp { flex: 1; height: 0.7rem; border-radius: 1rem; outline: 1px solid var(--edge); background: linear-gradient(to right, #0e0c34, #441874, #90287e, #dc4a64, #fa905c, #fdde96) }
 .legend .frame { width: 0.9rem; height: 0.9rem; margin-left: 0.5rem; border: 2px solid var(--safe); border-radius: 4px }
+
+.verdict { display: flex; align-items: center; gap: 0.6rem; font-weight: 700 }
+
+.stars { display: inline-flex; gap: 2px; color: #56628f }
+.stars svg { display: block; width: 1.25em; height: 1.25em }
+.stars .earned svg { color: var(--sun); fill: currentColor }
+
+.panel .ledger { border: 0; background: none; --row-background: transparent }
+.panel .ledger :is(th, td) { height: 2rem; padding: 0 0.35rem; background: none; font-size: 0.85rem }
+.panel .ledger th { color: var(--soft) }
+.ledger .portrait { width: 1.6rem }
+.ledger .who { display: flex; align-items: center; gap: 0.25rem }
+.ledger .spot { color: var(--soft); font-size: inherit }
+.ledger .spot b { color: white }
+.ledger .spot.best b, .ledger .perfect { color: var(--safe) }
 
 @media (max-aspect-ratio: 1), (max-width: 36rem) {
   .game {

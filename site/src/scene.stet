@@ -1,7 +1,7 @@
 // Puts one frame together from the state of play.
 import browser
 
-import ./cast { character }
+import ./cast { character, mood_after }
 import ./game
 import ./paint/crew
 import ./paint/flare
@@ -88,6 +88,8 @@ fn draw_crew(pen: Pen, time: F64) {
     }
 
     pace = if is_selected { 16.0 } else { 4.0 }
-    crew.draw_character(pen, character(member), spot, :worried, (time * pace + F64(member)).sin())
+    dose = game.deck.dose(game.round.crew[member])
+    mood = if game.phase == :results { mood_after(dose) } else { :worried }
+    crew.draw_character(pen, character(member), spot, mood, (time * pace + F64(member)).sin())
   }
 }

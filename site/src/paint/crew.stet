@@ -2,11 +2,9 @@
 import browser
 import math { pi }
 
-import ../cast { Character }
+import ../cast { Character, Mood }
 import ../rules/vector { Vector }
 import ./shapes { Pen, disk, fill, ink, stroke, trace_box, trace_circle, trace_line }
-
-pub type Mood = cheerful | worried | frazzled
 
 const head = Vector(0.0, -0.15)
 const sides = [-1.0, 1.0]

@@ -1,7 +1,7 @@
 import browser
 
-import ../cast { Character }
-import ../paint/crew { Mood, draw_character }
+import ../cast { Character, Mood }
+import ../paint/crew { draw_character }
 import ../rules/vector { Vector }
 
 pub view Portrait(who: Character, mood: Mood) {
