@@ -122,6 +122,16 @@ button.go:active:enabled { translate: 0 3px; box-shadow: 0 1px 0 #b3770a }
 .ledger .spot b { color: white }
 .ledger .spot.best b, .ledger .perfect { color: var(--safe) }
 
+.probe { padding: 0.6rem 0.75rem; border-radius: var(--radius); background: #0a0e2288; font-size: 0.85rem }
+.probe ul { display: grid; gap: 0.25rem; padding: 0.35rem 0 0; list-style: none }
+.probe :is(header, li) { display: flex; align-items: center; gap: 0.5rem; margin: 0 }
+.probe header :is(h3, b) { font-size: 1rem }
+.probe small { color: var(--soft) }
+.probe b { margin-left: auto }
+.probe li b { font-weight: 400 }
+.probe .water { color: var(--water); font-size: 0.78rem }
+.probe .sun { padding: 0 0.4rem; border-radius: 1rem; color: var(--space); font-weight: 700 }
+
 @media (max-aspect-ratio: 1), (max-width: 36rem) {
   .game {
     grid-template-columns: minmax(0, 66svh);

@@ -56,6 +56,7 @@ pub var figures: List<Vector> = @round.crew.map(cell => cell.center())
 fn enter(next: Phase) {
   @phase = next
   @seconds_in_phase = 0.0
+  if next == :results { @cursor = @round.crew.max_by(cell => @deck.dose(cell)) }
 }
 
 pub fn open_shutters() {
@@ -68,8 +69,13 @@ pub fn end_warning() {
   if @phase == :warning { enter(:strike) }
 }
 
+// After a flare, the cursor stays on the last free cell, so that its sums can be read at leisure.
 pub fn point_at(cell: Cell) {
-  @cursor = if cell.is_floor() { cell } else { none }
+  if @phase != :results {
+    @cursor = if cell.is_floor() { cell } else { none }
+  } else if @deck.is_free(cell) {
+    @cursor = cell
+  }
 }
 
 pub fn select(member: Size) {

@@ -56,6 +56,8 @@ fn draw_strike(pen: Pen, time: F64) {
 fn draw_results(pen: Pen, time: F64) {
   draw_exposure(pen)
   draw_tanks_and_beams(pen, time)
+  draw_cursor(pen)
+  if game.cursor is some(cell) { flare.draw_wet_stretches(pen, game.deck, cell.center()) }
   for cell in game.outcome.best { heat.draw_best_frame(pen, cell) }
   draw_crew(pen, time)
   for index, cell in game.outcome.best { heat.draw_best_rank(pen, cell, index + 1) }

@@ -1,10 +1,23 @@
 // How the page writes the rules' numbers.
 import ./rules/score { Score }
 import ./rules/shielding { Dose }
+import ./rules/tank { Centimeters }
 
 pub fn units(dose: Dose) -> Text { "{dose / 10}.{dose % 10}" }
 
 expect [0, 7, 275, 1000].map(dose => units(dose)) == ["0.0", "0.7", "27.5", "100.0"]
+
+fn meters(water: Centimeters) -> Text { "{water / 100}.{(water % 100).zero_pad(2)}" }
+
+pub fn water_sum(layers: [Centimeters]) -> Text {
+  match layers {
+    [] => "no water"
+    [only] => "{meters(only)} m"
+    else => "{layers.map(layer => meters(layer)).join(" + ")} = {meters(layers.sum())} m"
+  }
+}
+
+expect water_sum([5, 100]) == "0.05 + 1.00 = 1.05 m"
 
 pub table verdict(score: Score) -> Str {
   100     => "The safest spots on the ship!"

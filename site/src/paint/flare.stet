@@ -1,7 +1,7 @@
 // Signs and lines that show where each beam comes from, and how strong it is.
 import browser
 
-import ../rules/deck { Beam }
+import ../rules/deck { Beam, Deck }
 import ../rules/shipyard { hull_radius }
 import ../rules/tank { Ray }
 import ../rules/vector { Vector }
@@ -50,6 +50,22 @@ pub fn draw_sight_lines(pen: Pen, beams: [Beam], spot: Vector) {
     stroke(pen, ink, 0.13)
     stroke(pen, beam_color(index), 0.06)
   }
+}
+
+// Thickens those rays wherever they're under water.
+pub fn draw_wet_stretches(pen: Pen, deck: Deck, spot: Vector) {
+  pen.save()
+  pen.line_cap = :butt
+  for index, beam in deck.beams {
+    ray = beam.ray_from(spot)
+    for span in deck.tanks.flat_map(tank => tank.wet_spans(ray)) {
+      trace_line(pen, [ray.at(span.from), ray.at(span.to)])
+      stroke(pen, ink, 0.35)
+      stroke(pen, beam_color(index), 0.26)
+    }
+  }
+
+  pen.restore()
 }
 
 fn distance_to_hull(ray: Ray) -> F64 {

@@ -7,6 +7,7 @@ import ../rules/comparison { Comparison, Spot, compare }
 import ../wording { units, verdict }
 import ./legend { Legend }
 import ./portrait { Portrait }
+import ./probe { Probe }
 import ./stars { Stars }
 
 pub view Results() {
@@ -19,6 +20,7 @@ pub view Results() {
     <div><dt>"Score"</dt><dd>"{game.outcome.score}"</dd></div>
   </dl>
   <Comparisons/>
+  <Probe/>
   <Legend/>
 }
 
