@@ -1,15 +1,19 @@
 // Puts one frame together from the state of play.
 import browser
+import math { pi }
 
 import ./cast { character, mood_after }
 import ./game
 import ./paint/crew
 import ./paint/flare
 import ./paint/heat
+import ./paint/particles
 import ./paint/shapes { Pen, stroke, trace_circle }
 import ./paint/ship
 import ./paint/shutters
+import ./rules/tracks { tracks_of }
 
+live beam_tracks = game.deck.beams.map(beam => tracks_of(game.deck, beam))
 var exposure_map: OffscreenCanvas? = none
 
 task paint_exposure_map {
@@ -39,6 +43,7 @@ pub fn draw(pen: Pen, time: F64) {
 
 fn draw_hiding(pen: Pen, time: F64) {
   ship.draw_tiles(pen, game.free_cells)
+  particles.draw_drift(pen, @beam_tracks, time)
   draw_tanks_and_beams(pen, time)
   draw_cursor(pen)
   draw_crew(pen, time)
@@ -50,6 +55,7 @@ fn draw_strike(pen: Pen, time: F64) {
   draw_exposure(pen)
   pen.global_alpha = 1
   draw_tanks_and_beams(pen, time)
+  particles.draw_storm(pen, @beam_tracks, time * 13.0, (game.progress * pi).sin())
   draw_crew(pen, time)
 }
 

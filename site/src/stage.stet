@@ -67,6 +67,7 @@ fn animate(canvas: HTMLCanvasElement) {
     now = await Window.next_frame()
     game.advance(min(now - last_frame, longest_frame_ms) / 1000.0)
     last_frame = now
-    scene.draw(pen, now / 1000.0)
+    is_still = Window.matches_media("(prefers-reduced-motion: reduce)")
+    scene.draw(pen, if is_still { 0.0 } else { now / 1000.0 })
   }
 }
