@@ -132,6 +132,12 @@ button.go:active:enabled { translate: 0 3px; box-shadow: 0 1px 0 #b3770a }
 .probe .water { color: var(--water); font-size: 0.78rem }
 .probe .sun { padding: 0 0.4rem; border-radius: 1rem; color: var(--space); font-weight: 700 }
 
+.ledger button.link { color: var(--water); font-size: inherit }
+.ledger button.link[aria-pressed="true"] { background: none; color: var(--sun); font-weight: 700; text-decoration: none }
+
+.total { color: var(--soft); line-height: 1 }
+.total b { color: var(--sun); font-size: 3rem }
+
 @media (max-aspect-ratio: 1), (max-width: 36rem) {
   .game {
     grid-template-columns: minmax(0, 66svh);

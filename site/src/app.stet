@@ -1,9 +1,11 @@
 import ./game
 import ./panels/briefing { AlarmButton, Briefing }
+import ./panels/log { ShipsLog }
 import ./panels/results { Results }
 import ./panels/warning { Warning }
 import ./rules/levels { levels }
 import ./stage { Stage }
+import ./voyage
 
 view Page() {
   <main class="game dark">
@@ -13,15 +15,18 @@ view Page() {
     </div>
     <div class="panel">
       <h1>"Safest Spot on the Ship"</h1>
-      <Flare/>
+      match voyage.screen {
+        :flare => <Flare/>
+        :log => <ShipsLog/>
+      }
     </div>
   </main>
 }
 
 view Flare() {
   <hgroup>
-    <h2>{game.level.title}</h2>
-    <p>"Flare {game.level_index + 1} of {levels.size}"</p>
+    <h2>{voyage.level.title}</h2>
+    <p>"Flare {voyage.level_index + 1} of {levels.size}"</p>
   </hgroup>
   match game.phase {
     :briefing => <Briefing/>

@@ -1,7 +1,7 @@
-// The state of play, and every way that it changes.
+// The state of the flare that's on the screen, and every way that it changes.
 import ./cast { character }
 import ./rules/cell { Cell }
-import ./rules/levels { levels }
+import ./rules/round { Round }
 import ./rules/shipyard
 import ./rules/vector { Vector }
 
@@ -31,10 +31,7 @@ pub live progress = if timing(@phase) is some((length, _)) {
 
 pub live seconds_left = (warning_seconds - @seconds_in_phase).ceil().to_int_clamped()
 
-pub var level_index: Size = 0
-pub live level = levels[@level_index]
-
-pub var round = shipyard.build_round(1, @level_index)
+pub var round = shipyard.build_round(1, 0)
 pub live outcome = @round.outcome()
 pub live deck = @round.deck
 pub live free_cells = @deck.free_cells()
@@ -53,9 +50,24 @@ pub var notice = ""
 // Where each of the crew is drawn. They run after their cells, but only the cells count.
 pub var figures: List<Vector> = @round.crew.map(cell => cell.center())
 
+// Puts a new round behind the shutters.
+pub fn begin(next: Round) { load(next, :briefing) }
+
+// Shows the results of a round that's over.
+pub fn show(finished: Round) { load(finished, :results) }
+
+fn load(next: Round, first_phase: Phase) {
+  @round = next
+  @figures = next.crew.map(cell => cell.center())
+  @waiting = List.filled_by(next.crew.size, member => member)
+  @cursor = none
+  enter(first_phase)
+}
+
 fn enter(next: Phase) {
   @phase = next
   @seconds_in_phase = 0.0
+  if next == :strike { @notice = "Hold on tight!" }
   if next == :results { @cursor = @round.crew.max_by(cell => @deck.dose(cell)) }
 }
 
@@ -63,6 +75,7 @@ pub fn open_shutters() {
   if @phase != :briefing { return }
   select(0)
   enter(:opening)
+  Window.scroll_into_view("deck")
 }
 
 pub fn end_warning() {

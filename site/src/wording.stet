@@ -27,3 +27,10 @@ pub table verdict(score: Score) -> Str {
   30..=64 => "That's going to peel."
   else    => "They won't need a night light."
 }
+
+pub table rank_title(average_score: Int) -> Str {
+  95..=100 => "Admiral of the Shade"
+  85..=94  => "Chief Shelter Officer"
+  65..=84  => "Tank Spotter"
+  else     => "Ship's Sunbather"
+}

@@ -1,6 +1,7 @@
 // The calm before a flare. The shutters are closed, so there's no way to study the deck early.
 import ../cast { character }
 import ../game
+import ../voyage
 import ./portrait { Portrait }
 
 // This sits on the shutters, so that the pointer is already over the deck when they open.
@@ -16,7 +17,7 @@ pub view AlarmButton() {
 }
 
 pub view Briefing() {
-  <p class="lead">{game.level.advice}</p>
+  <p class="lead">{voyage.level.advice}</p>
   <dl class="figures">
     <div><dt>"Crew"</dt><dd>"{game.round.crew.size}"</dd></div>
     <div><dt>"Beams"</dt><dd>"{game.round.deck.beams.size}"</dd></div>

@@ -4,6 +4,7 @@ import extra/data_table
 import ../cast { character, mood_after }
 import ../game
 import ../rules/comparison { Comparison, Spot, compare }
+import ../voyage
 import ../wording { units, verdict }
 import ./legend { Legend }
 import ./portrait { Portrait }
@@ -19,6 +20,9 @@ pub view Results() {
     <div><dt>"Best possible"</dt><dd>{units(game.outcome.best_dose)}</dd></div>
     <div><dt>"Score"</dt><dd>"{game.outcome.score}"</dd></div>
   </dl>
+  <button class="go" on.click={voyage.go_on()}>
+    if voyage.is_last_flare { "Finish the voyage" } else { "Next flare" }
+  </button>
   <Comparisons/>
   <Probe/>
   <Legend/>

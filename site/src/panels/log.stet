@@ -1,0 +1,50 @@
+// The end of a voyage.
+import fields { Fields }
+import extra/data_table
+
+import ../rules/levels { levels }
+import ../rules/score { Score }
+import ../voyage
+import ../wording { rank_title }
+import ./probe { Probe }
+import ./stars { Stars }
+
+pub data Line { level_index: Size, score: Score }
+pub Line is Fields
+
+pub view ShipsLog() {
+  <hgroup>
+    <h2>{rank_title(voyage.total_score / levels.size)}</h2>
+    <p>"Voyage {voyage.number}"</p>
+  </hgroup>
+  <p class="total"><b>"{voyage.total_score}"</b>" of {levels.size * 100}"</p>
+  <Flares/>
+  <Probe/>
+}
+
+view Flares() {
+  live lines =
+    voyage.log.map(entry => Line { level_index: entry.level_index, score: entry.outcome.score })
+  live columns = [
+    data_table.column("flare", "Look back at a flare", has_data: false),
+    data_table.column("stars", "Stars", has_data: false),
+    data_table.column("score", "Score", sortable: false),
+  ]
+  live table = data_table.table(@lines, line => "{line.level_index}", @columns)
+
+  <data_table.Table table={@table} label="Ship's log" cards={false} class="ledger">
+    view cell(line, field) {
+      match field {
+        "flare" => <ReviewButton index={line.level_index}/>
+        "stars" => <Stars score={line.score}/>
+        else => "{line.score}"
+      }
+    }
+  </data_table.Table>
+}
+
+view ReviewButton(index: Size) {
+  <button class="link" aria-pressed={index == voyage.level_index} on.click={voyage.review(index)}>
+    {levels[index].title}
+  </button>
+}
