@@ -138,6 +138,18 @@ button.go:active:enabled { translate: 0 3px; box-shadow: 0 1px 0 #b3770a }
 .total { color: var(--soft); line-height: 1 }
 .total b { color: var(--sun); font-size: 3rem }
 
+.masthead { display: flex; align-items: center; margin-bottom: -0.6rem }
+.masthead h1 { flex: 1 }
+.masthead.large { align-items: start; margin: 0 }
+.masthead.large h1 { font-size: clamp(1.4rem, 5vmin, 2.4rem); font-weight: 800; line-height: 1.05; letter-spacing: -0.02em; text-transform: none }
+
+.lead b { color: var(--sun) }
+
+.panel > button:not(.go) { height: 2.5rem; border: 1px solid #56628f; border-radius: 2rem; background: #2a3460 }
+.panel > button:not(.go):hover { background: #38447d }
+
+dialog { border: 1px solid var(--edge); background: #181f40 }
+
 @media (max-aspect-ratio: 1), (max-width: 36rem) {
   .game {
     grid-template-columns: minmax(0, 66svh);

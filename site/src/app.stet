@@ -1,8 +1,12 @@
+import icons { Icon }
+import widgets/dialog
+
 import ./game
 import ./panels/briefing { AlarmButton, Briefing }
 import ./panels/log { ShipsLog }
 import ./panels/results { Results }
 import ./panels/warning { Warning }
+import ./panels/welcome { Welcome }
 import ./rules/levels { levels }
 import ./stage { Stage }
 import ./voyage
@@ -14,13 +18,31 @@ view Page() {
       if game.phase == :briefing { <AlarmButton/> }
     </div>
     <div class="panel">
-      <h1>"Safest Spot on the Ship"</h1>
+      <Masthead/>
       match voyage.screen {
+        :welcome => <Welcome/>
         :flare => <Flare/>
         :log => <ShipsLog/>
       }
     </div>
+    <dialog.ConfirmDialog/>
   </main>
+}
+
+view Masthead() {
+  <header class="masthead" class.large={voyage.screen == :welcome}>
+    <h1>"Safest Spot on the Ship"</h1>
+    if voyage.screen != :welcome {
+      <button
+        class="ghost icon"
+        aria-label="Back to the start"
+        disabled={game.is_alarm_on}
+        on.click={voyage.leave()}
+      >
+        <Icon name={icons.house}/>
+      </button>
+    }
+  </header>
 }
 
 view Flare() {

@@ -11,27 +11,26 @@ pub const warning_seconds = 10.0
 // double click on the button that opens them doesn't send anyone anywhere.
 pub type Phase = briefing | opening | warning | strike | results
 
-pub var phase = Phase.briefing
+pub var phase = Phase.results
+pub var has_countdown = true
 pub var seconds_in_phase = 0.0
 
 // How long a phase lasts and what follows it. The others wait for the player.
-table timing(phase: Phase) -> (F64, Phase)? {
+live timing: (F64, Phase)? = match @phase {
   :opening => some((0.5, :warning))
-  :warning => some((warning_seconds, :strike))
-  :strike  => some((1.5, :results))
-  else     => none
+  :warning if @has_countdown => some((warning_seconds, :strike))
+  :strike => some((1.75, :results))
+  else => none
 }
 
+pub live is_alarm_on = @phase is :opening | :warning | :strike
+
 // How far a timed phase has got, from 0 to 1.
-pub live progress = if timing(@phase) is some((length, _)) {
-  @seconds_in_phase / length
-} else {
-  0.0
-}
+pub live progress = if @timing is some((length, _)) { @seconds_in_phase / length } else { 0.0 }
 
 pub live seconds_left = (warning_seconds - @seconds_in_phase).ceil().to_int_clamped()
 
-pub var round = shipyard.build_round(1, 0)
+pub var round = shipyard.solved_example()
 pub live outcome = @round.outcome()
 pub live deck = @round.deck
 pub live free_cells = @deck.free_cells()
@@ -39,10 +38,10 @@ pub live cell_doses = @free_cells.map(cell => (cell, @deck.dose(cell)))
 
 // Who will go to the next cell that's picked, and who hasn't been moved yet.
 pub var selected: Size = 0
-var waiting: List<Size> = List.filled_by(@round.crew.size, member => member)
+var waiting: List<Size> = []
 
 // The floor cell that the player is pointing at.
-pub var cursor: Cell? = none
+pub var cursor: Cell? = @round.crew.first()
 
 // What came of the last pick.
 pub var notice = ""
@@ -51,7 +50,10 @@ pub var notice = ""
 pub var figures: List<Vector> = @round.crew.map(cell => cell.center())
 
 // Puts a new round behind the shutters.
-pub fn begin(next: Round) { load(next, :briefing) }
+pub fn begin(next: Round, is_timed: Bool) {
+  @has_countdown = is_timed
+  load(next, :briefing)
+}
 
 // Shows the results of a round that's over.
 pub fn show(finished: Round) { load(finished, :results) }
@@ -119,7 +121,7 @@ fn select_next() {
 
 pub fn advance(seconds: F64) {
   @seconds_in_phase += seconds
-  if timing(@phase) is some((length, next)) and @seconds_in_phase >= length { enter(next) }
+  if @timing is some((length, next)) and @seconds_in_phase >= length { enter(next) }
   move_figures(seconds)
 }
 

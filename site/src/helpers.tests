@@ -39,9 +39,16 @@ pub fn expect_crew_in(tab: BrowserTab, cells: [Cell]) {
   }
 }
 
-pub fn open_briefing() -> BrowserTab {
-  tab = open_tab("/")
+// Four frames a second is the fewest at which the game's clock keeps time.
+pub fn open_page(address: Str) -> BrowserTab {
+  tab = open_tab(address)
   tab.set_frame_rate(4)
+  tab
+}
+
+pub fn open_briefing() -> BrowserTab {
+  tab = open_page("/?voyage=1")
+  tab.click("Play voyage 1")
   tab
 }
 

@@ -1,15 +1,23 @@
 // A voyage: six flares in a row, and then the log.
+import router
+import time
+import widgets/dialog
+
 import ./game
 import ./rules/levels { levels }
 import ./rules/round { Outcome, Round }
-import ./rules/shipyard { build_round }
+import ./rules/shipyard { build_round, solved_example }
 
-pub type Screen = flare | log
+pub type Screen = welcome | flare | log
 
 pub data Entry { level_index: Size, round: Round, outcome: Outcome }
 
-pub var screen = Screen.flare
+pub var screen = Screen.welcome
 pub var number = 1
+pub var is_practice = false
+
+// The voyage that a link asks for, if it names one.
+pub live invitation = voyage_number(router.query("voyage") else "")
 
 // The flare that's being played, or that's being looked at from the log.
 pub var level_index: Size = 0
@@ -19,10 +27,46 @@ pub live is_last_flare = @level_index == levels.size - 1
 pub var log: List<Entry> = []
 pub live total_score = @log.sum(entry => entry.outcome.score)
 
+fn voyage_number(text: Str) -> Int? {
+  parsed = try text.to_int()
+  if parsed >= 1 { parsed } else { none }
+}
+
+pub fn set_practice(is_on: Bool) { @is_practice = is_on }
+
+pub fn start(chosen: Int) {
+  @number = chosen
+  @log = []
+  brief(0)
+}
+
+// A day's voyage is numbered by the player's own date, as in 20270301.
+pub fn start_todays() {
+  today = time.date(Clock.now() + 1m * Window.utc_offset_minutes())
+  start(Int(today.year) * 10_000 + Int(today.month) * 100 + today.day)
+}
+
+pub fn start_random() { start(1 + Random.below(999_999)) }
+
+pub action leave() {
+  skip if running
+
+  has_scores_to_lose = @screen == :flare and (not @log.is_empty() or game.phase == :results)
+  if has_scores_to_lose {
+    detail = "Its scores will be lost."
+    if not await dialog.confirm("Leave this voyage?", detail, accept: "Leave", decline: "Stay") {
+      return
+    }
+  }
+
+  @screen = :welcome
+  game.show(solved_example())
+}
+
 fn brief(index: Size) {
   @screen = :flare
   @level_index = index
-  game.begin(build_round(@number, index))
+  game.begin(build_round(@number, index), is_timed: not @is_practice)
 }
 
 pub fn go_on() {

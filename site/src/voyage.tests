@@ -1,6 +1,8 @@
-import test_tabs { css }
+import test_tabs { css, open_blank_tab, role, wait }
 
-import ./helpers { brace, click_cell, expect_crew_in, open_briefing, open_shutters }
+import ./helpers {
+  brace, click_cell, expect_crew_in, open_briefing, open_deck, open_page, open_shutters,
+}
 import ./rules/cell { Cell }
 
 with test_tabs
@@ -31,11 +33,62 @@ test "a whole voyage ends in a log of its six flares" {
   tab.click("First Light")
   expect_crew_in(tab, opening_spots)
   expect tab.texts(css(".probe h3, .probe header b")) == ["Tile F5", "34.5"]
+
+  // Leaving asks first only if there are scores, so this shows that the old ones have gone.
+  tab.click("Play another voyage")
+  expect tab.is_visible("Flare 1 of 6")
+  tab.click("Back to the start")
+  expect tab.is_visible("Play today's voyage")
 }
 
 test "a double click on Next flare doesn't skip one" {
-  tab = helpers.open_deck()
+  tab = open_deck()
   brace(tab)
   tab.double_click("Next flare")
   expect tab.is_visible("Flare 2 of 6") and tab.is_visible("Open the shutters")
+}
+
+test "leaving a voyage part way asks first" {
+  tab = open_deck()
+  brace(tab)
+  tab.click("Back to the start")
+  tab.click("Stay")
+  tab.click("Next flare")
+  tab.click("Back to the start")
+  tab.click("Leave")
+  tab.click("Play voyage 1")
+  expect tab.is_visible("Flare 1 of 6")
+}
+
+test "in practice, the flare waits until the crew brace" {
+  tab = open_page("/")
+  tab.click("Practice with no countdown")
+  tab.click("Play a random voyage")
+  open_shutters(tab)
+  wait(11s)
+  expect tab.texts(role(:timer)) == ["∞"]
+  brace(tab)
+  expect tab.is_visible("Next flare")
+}
+
+test "today's voyage goes by the player's own date" {
+  // The test's clock says 09:00 UTC on March 1, when it's still February in Hawaii.
+  tab = open_blank_tab()
+  tab.set_time_zone("Pacific/Honolulu")
+  tab.visit("/")
+  tab.click("Play today's voyage")
+  expect build_round(20270228, 0).crew != build_round(20270301, 0).crew
+  expect_crew_in(tab, build_round(20270228, 0).crew)
+}
+
+test "a link that names no real voyage offers today's" {
+  expect ["", "0", "-3", "abc", "99999999999999999999"].all(text => voyage_number(text) is none)
+  tab = open_page("/?voyage=abc")
+  expect tab.texts(css(".go")) == ["Play today's voyage"]
+}
+
+test "a link with the largest number still plays" {
+  tab = open_page("/?voyage={Int.max_value()}")
+  tab.click("Play voyage {Int.max_value()}")
+  expect_crew_in(tab, build_round(Int.max_value(), 0).crew)
 }

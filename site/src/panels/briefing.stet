@@ -21,7 +21,12 @@ pub view Briefing() {
   <dl class="figures">
     <div><dt>"Crew"</dt><dd>"{game.round.crew.size}"</dd></div>
     <div><dt>"Beams"</dt><dd>"{game.round.deck.beams.size}"</dd></div>
-    <div><dt>"Seconds"</dt><dd>{game.warning_seconds.to_fixed(0)}</dd></div>
+    <div>
+      <dt>"Seconds"</dt>
+      <dd>
+        if game.has_countdown { "{game.warning_seconds.to_fixed(0)}" } else { "∞" }
+      </dd>
+    </div>
   </dl>
   <p class="hint">
     "Pick a floor tile for each of the crew in turn, or drag them. The number on each sun is that "

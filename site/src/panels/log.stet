@@ -15,11 +15,14 @@ pub Line is Fields
 pub view ShipsLog() {
   <hgroup>
     <h2>{rank_title(voyage.total_score / levels.size)}</h2>
-    <p>"Voyage {voyage.number}"</p>
+    <p>
+      "Voyage {voyage.number}" if voyage.is_practice { ", with no countdown" }
+    </p>
   </hgroup>
   <p class="total"><b>"{voyage.total_score}"</b>" of {levels.size * 100}"</p>
   <Flares/>
   <Probe/>
+  <button class="go" on.click={voyage.start_random()}>"Play another voyage"</button>
 }
 
 view Flares() {

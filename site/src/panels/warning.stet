@@ -6,9 +6,7 @@ import ./portrait { Portrait }
 pub view Warning() {
   live is_open = game.phase == :warning
 
-  <p class="countdown" class.urgent={game.phase == :strike or game.seconds_left <= 3} role="timer">
-    if game.phase == :strike { "Flare!" } else { "{game.seconds_left}" }
-  </p>
+  <Countdown/>
   <div class="roster" role="group" aria-label="Crew">
     for member in 0..game.round.crew.size {
       <button
@@ -23,4 +21,16 @@ pub view Warning() {
   </div>
   <p class="notice" role="status">{game.notice}</p>
   <button class="go" disabled={not @is_open} on.click={game.end_warning()}>"Brace now"</button>
+}
+
+view Countdown() {
+  if game.phase == :strike {
+    <p class="countdown urgent" role="timer">"Flare!"</p>
+  } else if game.has_countdown {
+    <p class="countdown" class.urgent={game.seconds_left <= 3} role="timer">
+      "{game.seconds_left}"
+    </p>
+  } else {
+    <p class="countdown" role="timer">"∞"</p>
+  }
 }

@@ -26,6 +26,15 @@ pub fn build_round(voyage: Int, level_index: Size) -> Round {
   Round(Deck { tanks, beams: aim_beams(edit rng, level.strengths) }, level.crew_size)
 }
 
+// A deck with every kind of tank, and its crew in the best spots. Voyages count from 1, so this
+// spoils none of them.
+pub fn solved_example() -> Round {
+  var example = build_round(-3, 2)
+  best = example.outcome().best
+  for member, spot in best { _ = example.send(member, spot) }
+  example
+}
+
 // The beams are at least 50 degrees apart, so that each is a problem of its own.
 fn aim_beams(edit rng: Rng, strengths: [Strength]) -> List<Beam> {
   var beams = List<Beam>(), bearing = rng.below(360)

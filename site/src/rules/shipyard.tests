@@ -44,3 +44,7 @@ test "the beams come from clearly different directions" (seed: u32) {
     }
   }
 }
+
+test "the first screen's example really is solved" {
+  expect solved_example().outcome().score == 100
+}
