@@ -38,6 +38,7 @@
 canvas { display: block; width: 100%; height: auto; aspect-ratio: 1 }
 
 #deck { user-select: none; -webkit-tap-highlight-color: transparent }
+#deck:focus-visible { outline: 1px dashed #56628f; outline-offset: -1px; border-radius: 20px }
 #deck.live { touch-action: none; cursor: pointer }
 
 .panel {

@@ -62,7 +62,6 @@ fn load(next: Round, first_phase: Phase) {
   @round = next
   @figures = next.crew.map(cell => cell.center())
   @waiting = List.filled_by(next.crew.size, member => member)
-  @cursor = none
   enter(first_phase)
 }
 
@@ -76,7 +75,9 @@ fn enter(next: Phase) {
 pub fn open_shutters() {
   if @phase != :briefing { return }
   select(0)
+  @cursor = Cell(0, 0)
   enter(:opening)
+  Window.focus("deck")
   Window.scroll_into_view("deck")
 }
 
@@ -93,8 +94,19 @@ pub fn point_at(cell: Cell) {
   }
 }
 
+// Moves the cursor by one cell. After a flare, it jumps over any that aren't free.
+pub fn step_cursor(columns: Int, rows: Int) {
+  var cell = @cursor else Cell(0, 0)
+  loop {
+    cell = Cell(cell.column + columns, cell.row + rows)
+    if not cell.is_floor() { return }
+    if @phase != :results or @deck.is_free(cell) { break }
+  }
+
+  @cursor = cell
+}
+
 pub fn select(member: Size) {
-  if member >= @round.crew.size { return }
   @selected = member
   @notice = "Where should {character(member).label} go?"
 }

@@ -3,6 +3,7 @@ import browser
 
 import ./cast { character }
 import ./game
+import ./keys
 import ./paint/shapes { view_width }
 import ./rules/cell { Cell }
 import ./rules/vector { Vector }
@@ -18,8 +19,10 @@ pub view Stage() {
   <canvas
     id="deck"
     class.live={game.phase == :warning}
-    role="img"
+    role="application"
+    tabindex="0"
     aria-label={describe(game.round.crew)}
+    on.keydown={keys.press(event)}
     on.pointerdown={press(event)}
     on.pointermove={follow(event)}
     on.pointerup={release(event)}

@@ -1,6 +1,9 @@
 // The calm before a flare. The shutters are closed, so there's no way to study the deck early.
+import widgets/shortcuts
+
 import ../cast { character }
 import ../game
+import ../keys
 import ../voyage
 import ./portrait { Portrait }
 
@@ -32,4 +35,8 @@ pub view Briefing() {
     "Pick a floor tile for each of the crew in turn, or drag them. The number on each sun is that "
     "beam's strength, and every meter of water halves it. Tiles are a meter apart."
   </p>
+  <details class="wide-only">
+    <summary>"Keys"</summary>
+    <shortcuts.Sheet commands={keys.commands}/>
+  </details>
 }

@@ -12,7 +12,10 @@ pub view Warning() {
       <button
         disabled={not @is_open}
         aria-pressed={member == game.selected}
-        on.click={game.select(member)}
+        on.click={
+          game.select(member)
+          Window.focus("deck")
+        }
       >
         <Portrait who={character(member)} mood={:worried}/>
         {character(member).label}

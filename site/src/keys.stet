@@ -1,0 +1,39 @@
+// Playing by keyboard. These keys work while the deck has the focus.
+import widgets/shortcuts { Command }
+
+import ./cast { character }
+import ./game
+import ./voyage
+
+pub type Order = step(columns: Int, rows: Int) | select(member: Size) | send | brace | go_on
+
+const standing_commands: List<Command<Order>> = [
+  Command { id: :step(-1, 0), label: "Point left", keys: "left" },
+  Command { id: :step(1, 0), label: "Point right", keys: "right" },
+  Command { id: :step(0, -1), label: "Point up", keys: "up" },
+  Command { id: :step(0, 1), label: "Point down", keys: "down" },
+  Command { id: :send, label: "Hide here", keys: "enter" },
+  Command { id: :brace, label: "Brace early", keys: "b" },
+  Command { id: :go_on, label: "Go on after a flare", keys: "n" },
+]
+
+pub live commands = standing_commands + List.filled_by(game.round.crew.size, select_command)
+
+var listener = shortcuts.Listener()
+
+fn select_command(member: Size) -> Command<Order> {
+  Command { id: :select(member), label: "Select {character(member).label}", keys: "{member + 1}" }
+}
+
+pub fn press(event: KeyEvent) {
+  // Space would scroll the deck out of sight in the middle of a countdown.
+  if event.key == " " and game.is_alarm_on { event.prevent_default() }
+  order = @listener.press(event, @commands) else return
+  match order {
+    :step(columns, rows) => game.step_cursor(columns, rows)
+    :select(member) => game.select(member)
+    :send => if not event.repeat and game.cursor is some(cell) { game.send_selected(cell) }
+    :brace => game.end_warning()
+    :go_on => voyage.go_on()
+  }
+}

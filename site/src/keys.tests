@@ -1,0 +1,51 @@
+import test_tabs { BrowserTab, css, wait }
+
+import ./helpers { expect_crew_in, open_briefing, open_deck, open_page }
+import ./rules/cell { Cell }
+
+with test_tabs
+
+fn press_all(tab: BrowserTab, keys: Str) {
+  for key in keys.words() { tab.press(key) }
+}
+
+test "a flare can be played from start to finish by keyboard" {
+  tab = open_briefing()
+  tab.press("enter")
+  wait(1s)
+  press_all(tab, "2 down down enter up left left left left enter")
+  expect_crew_in(tab, [Cell(-4, 1), Cell(0, 2)])
+  press_all(tab, "n b")
+  wait(2s)
+  expect tab.texts(css(".figures dd")) == ["29.8", "29.8", "100"]
+
+  // From C8, the probe goes by D8 and E8, and then jumps a tank.
+  press_all(tab, "right right right")
+  expect tab.texts(css(".probe h3")) == ["Tile H8"]
+  press_all(tab, "n n")
+  expect tab.is_visible("Flare 2 of 6") and tab.is_focused("Open the shutters")
+}
+
+test "the cursor stops at the hull, and a number with no crew member does nothing" {
+  tab = open_deck()
+  press_all(tab, "5 up up up up up up up up enter")
+  expect_crew_in(tab, [Cell(0, -6)])
+}
+
+test "the keys still work after someone is selected by their button" {
+  tab = open_deck()
+  tab.click("Bolt")
+  press_all(tab, "right enter")
+  expect tab.is_visible("Bolt runs to H7.")
+}
+
+test "the first screen's deck can be probed, but not played" {
+  tab = open_page("/")
+  before = tab.attribute(css("#deck"), "aria-label")
+  expect tab.texts(css(".probe h3")) == ["Tile G8"]
+  tab.focus(css("#deck"))
+  press_all(tab, "left enter b n")
+  expect tab.texts(css(".probe h3")) != ["Tile G8"]
+  expect tab.attribute(css("#deck"), "aria-label") == before
+  expect tab.is_visible("Play today's voyage")
+}
