@@ -1,5 +1,6 @@
 import icons { Icon }
 import widgets/dialog
+import widgets/toasts
 
 import ./game
 import ./panels/briefing { AlarmButton, Briefing }
@@ -26,6 +27,7 @@ view Page() {
       }
     </div>
     <dialog.ConfirmDialog/>
+    <toasts.ToastList/>
   </main>
 }
 

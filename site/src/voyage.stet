@@ -7,6 +7,7 @@ import ./game
 import ./rules/levels { levels }
 import ./rules/round { Outcome, Round }
 import ./rules/shipyard { build_round, solved_example }
+import ./saved
 
 pub type Screen = welcome | flare | log
 
@@ -26,6 +27,7 @@ pub live is_last_flare = @level_index == levels.size - 1
 
 pub var log: List<Entry> = []
 pub live total_score = @log.sum(entry => entry.outcome.score)
+pub var is_new_record = false
 
 fn voyage_number(text: Str) -> Int? {
   parsed = try text.to_int()
@@ -72,7 +74,13 @@ fn brief(index: Size) {
 pub fn go_on() {
   if @screen != :flare or game.phase != :results { return }
   @log.push(Entry { level_index: @level_index, round: game.round, outcome: game.outcome })
-  if @is_last_flare { @screen = :log } else { brief(@level_index + 1) }
+  if @is_last_flare { finish() } else { brief(@level_index + 1) }
+}
+
+fn finish() {
+  @screen = :log
+  @is_new_record = not @is_practice and @total_score > saved.best_total
+  if @is_new_record { saved.record_total(u16(@total_score)) }
 }
 
 pub fn review(index: Size) {

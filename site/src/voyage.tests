@@ -1,4 +1,4 @@
-import test_tabs { css, open_blank_tab, role, wait }
+import test_tabs { BrowserTab, css, open_blank_tab, role, wait }
 
 import ./helpers {
   brace, click_cell, expect_crew_in, open_briefing, open_deck, open_page, open_shutters,
@@ -29,6 +29,12 @@ test "a whole voyage ends in a log of its six flares" {
 
   expect tab.texts(css("tbody tr > :last-child")) == ["90", "100", "0", "100", "100", "100"]
   expect tab.texts(css("h2, .total")) == ["Tank Spotter", "490 of 600"]
+  expect tab.is_visible("Your best yet")
+
+  tab.click("Copy a challenge for a friend")
+  challenge = tab.copied() else ""
+  expect challenge.starts_with("I scored 490 of 600 in Safest Spot on the Ship. Try")
+  expect challenge.ends_with("/?voyage=1")
 
   tab.click("First Light")
   expect_crew_in(tab, opening_spots)
@@ -39,6 +45,48 @@ test "a whole voyage ends in a log of its six flares" {
   expect tab.is_visible("Flare 1 of 6")
   tab.click("Back to the start")
   expect tab.is_visible("Play today's voyage")
+
+  tab.reload()
+  expect tab.is_visible("Your best voyage: 490 of 600")
+}
+
+// Scores 100 on the first flare of voyage 1, and sits out the rest, up to the last one's results.
+fn play_for_a_hundred(tab: BrowserTab) {
+  for index in 0..6 {
+    if index > 0 { tab.click("Next flare") }
+    open_shutters(tab)
+    if index == 0 {
+      for spot in [Cell(0, 2), Cell(-4, 1)] { click_cell(tab, spot) }
+    }
+
+    brace(tab)
+  }
+}
+
+test "a practice voyage sets no record, and its challenge says what it was" {
+  set_time_limit(5m)
+  tab = open_page("/?voyage=1")
+  tab.resize(390, 760)
+  tab.click("Practice with no countdown")
+  tab.click("Play voyage 1")
+  play_for_a_hundred(tab)
+  tab.click("Finish the voyage")
+  expect not tab.is_visible("Your best yet") and tab.stored(:local, "safest-spot") is none
+  tab.click("Copy a challenge for a friend")
+  expect (tab.copied() else "").contains(
+    "100 of 600 in Safest Spot on the Ship, with no countdown."
+  )
+}
+
+test "a better record that another tab sets meanwhile is kept" {
+  set_time_limit(5m)
+  tab = open_briefing()
+  tab.resize(390, 760)
+  play_for_a_hundred(tab)
+  tab.store(:local, "safest-spot", `{"best_total":550}`, is_heard: false)
+  tab.click("Finish the voyage")
+  tab.reload()
+  expect tab.is_visible("Your best voyage: 550 of 600")
 }
 
 test "a double click on Next flare doesn't skip one" {

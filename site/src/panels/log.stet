@@ -2,11 +2,12 @@
 import fields { Fields }
 import extra/data_table
 
-import ../rules/levels { levels }
+import ../rules/levels { levels, top_total }
 import ../rules/score { Score }
 import ../voyage
 import ../wording { rank_title }
 import ./probe { Probe }
+import ./share { ShareButton }
 import ./stars { Stars }
 
 pub data Line { level_index: Size, score: Score }
@@ -19,10 +20,14 @@ pub view ShipsLog() {
       "Voyage {voyage.number}" if voyage.is_practice { ", with no countdown" }
     </p>
   </hgroup>
-  <p class="total"><b>"{voyage.total_score}"</b>" of {levels.size * 100}"</p>
+  <div class="row">
+    <p class="total"><b>"{voyage.total_score}"</b>" of {top_total}"</p>
+    if voyage.is_new_record { <span class="badge success end">"Your best yet"</span> }
+  </div>
   <Flares/>
   <Probe/>
   <button class="go" on.click={voyage.start_random()}>"Play another voyage"</button>
+  <ShareButton/>
 }
 
 view Flares() {

@@ -1,4 +1,6 @@
 // The first screen. The deck beside it is already solved, so that it explains the game.
+import ../rules/levels { top_total }
+import ../saved
 import ../voyage
 import ./legend { Legend }
 import ./probe { Probe }
@@ -24,6 +26,9 @@ pub view Welcome() {
     />
     "Practice with no countdown"
   </label>
+  if saved.best_total > 0 {
+    <p class="hint">"Your best voyage: {saved.best_total} of {top_total}"</p>
+  }
   <Probe/>
   <Legend/>
 }

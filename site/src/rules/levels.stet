@@ -65,3 +65,5 @@ pub const levels: List<Level> = [
     hollow: 3,
   },
 ]
+
+pub const top_total = levels.size * 100
