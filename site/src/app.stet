@@ -9,6 +9,7 @@ import ./panels/results { Results }
 import ./panels/warning { Warning }
 import ./panels/welcome { Welcome }
 import ./rules/levels { levels }
+import ./saved
 import ./stage { Stage }
 import ./voyage
 
@@ -44,6 +45,14 @@ view Masthead() {
         <Icon name={icons.house}/>
       </button>
     }
+    <button
+      class="ghost icon"
+      aria-label="Mute"
+      aria-pressed={saved.is_muted}
+      on.click={saved.set_muted(not saved.is_muted)}
+    >
+      <Icon name={if saved.is_muted { icons.volume_x } else { icons.volume_2 }}/>
+    </button>
   </header>
 }
 

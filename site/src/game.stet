@@ -2,8 +2,10 @@
 import ./cast { character }
 import ./rules/cell { Cell }
 import ./rules/round { Round }
+import ./rules/score { stars }
 import ./rules/shipyard
 import ./rules/vector { Vector }
+import ./sound
 
 pub const warning_seconds = 10.0
 
@@ -66,16 +68,29 @@ fn load(next: Round, first_phase: Phase) {
 }
 
 fn enter(next: Phase) {
+  previous = @phase
   @phase = next
   @seconds_in_phase = 0.0
-  if next == :strike { @notice = "Hold on tight!" }
-  if next == :results { @cursor = @round.crew.max_by(cell => @deck.dose(cell)) }
+  match next {
+    :briefing | :warning => {}
+    :opening => {
+      select(0)
+      @cursor = Cell(0, 0)
+      sound.play(:alarm)
+    }
+    :strike => {
+      @notice = "Hold on tight!"
+      sound.play(:flare)
+    }
+    :results => {
+      @cursor = @round.crew.max_by(cell => @deck.dose(cell))
+      if previous == :strike { sound.play(:fanfare(stars(@outcome.score))) }
+    }
+  }
 }
 
 pub fn open_shutters() {
   if @phase != :briefing { return }
-  select(0)
-  @cursor = Cell(0, 0)
   enter(:opening)
   Window.focus("deck")
   Window.scroll_into_view("deck")
@@ -116,11 +131,13 @@ pub fn send_selected(cell: Cell) {
   name = character(@selected).label
   if @round.send(@selected, cell) {
     @notice = "{name} runs to {cell.name()}."
+    sound.play(:moved)
     select_next()
   } else if @round.crew.find(cell) is some(member) {
     if member != @selected { @notice = "{character(member).label} is already there." }
   } else {
     @notice = "{name} can't stand there. Pick a floor tile."
+    sound.play(:refused)
   }
 }
 
@@ -129,6 +146,13 @@ fn select_next() {
   moved = @selected
   @waiting.retain(member => member != moved)
   @selected = @waiting.first() else moved
+}
+
+task tick_last_seconds {
+  run while @phase == :warning and @has_countdown and @seconds_left <= 3
+  restart on @seconds_left
+
+  sound.play(:tick)
 }
 
 pub fn advance(seconds: F64) {
