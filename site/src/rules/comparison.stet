@@ -2,6 +2,7 @@
 import fields { Fields }
 
 import ./cell { Cell }
+import ./deck { Deck }
 import ./round { Round }
 import ./shielding { Dose }
 
@@ -12,17 +13,19 @@ pub Comparison is Fields
 
 pub fn Comparison.extra_dose(self) -> Dose { @chosen.dose - @best.dose }
 
-// The safest of the crew is paired with the safest spot, the next with the next, and so on. In any
-// other order, someone could seem to have beaten their best spot.
+// Lists the crew from the safest down. Whoever found a best spot is paired with it, and the others
+// get those that were missed. So nobody is blamed for a good choice, or seems to beat the best.
 pub fn compare(round: Round) -> List<Comparison> {
   (deck, crew, best) = (round.deck, round.crew, round.outcome().best)
   members = List.filled_by(crew.size, member => member).sorted_by(member => deck.dose(crew[member]))
-  List.filled_by(crew.size, rank => {
-    member = members[rank]
-    Comparison {
-      member,
-      chosen: Spot { cell: crew[member], dose: deck.dose(crew[member]) },
-      best: Spot { cell: best[rank], dose: deck.dose(best[rank]) },
-    }
-  })
+  var missed = best.filter(cell => not crew.has(cell)), pairs = List<Comparison>()
+  for member in members {
+    chosen = crew[member]
+    paired = if best.has(chosen) { chosen } else { missed.remove(0) }
+    pairs.push(Comparison { member, chosen: spot(deck, chosen), best: spot(deck, paired) })
+  }
+
+  pairs
 }
+
+fn spot(deck: Deck, cell: Cell) -> Spot { Spot { cell, dose: deck.dose(cell) } }

@@ -8,6 +8,12 @@ test "the crew are paired with the best spots from the safest down" {
   expect compare(round).map(pair => (pair.member, pair.extra_dose())) == [(1, 0), (0, 800 - 475)]
 }
 
+test "someone in the second best spot isn't blamed for missing the first" {
+  var round = Round(cross_deck(), 2)
+  expect round.send(0, Cell(-1, 0))
+  expect compare(round).map(pair => (pair.member, pair.extra_dose())) == [(0, 0), (1, 1000 - 275)]
+}
+
 test "the extra doses add up to the gap between the totals" (voyage: u16, picks: List<u8>) {
   var round = shipyard.build_round(voyage, 5)
   free = round.deck.free_cells()
