@@ -12,6 +12,9 @@ import ./scene
 // A hidden tab gets no frames. Counting at most this much of a gap pauses the game meanwhile.
 const longest_frame_ms = 250.0
 
+// A fingertip is wider than a tile on a phone, so it takes a free one within this many meters.
+const finger_reach = 1.0
+
 // The pointer that's down on the deck. Any other fingers are ignored until it lifts.
 var held_pointer: Int? = none
 
@@ -60,7 +63,14 @@ fn release(event: PointerEvent) {
 fn is_another_held(event: PointerEvent) -> Bool { @held_pointer is some(id) and id != event.id }
 
 fn cell_under(event: PointerEvent) -> Cell {
-  Cell.around(Vector(event.x / event.width - 0.5, event.y / event.height - 0.5).times(view_width))
+  point = Vector(event.x / event.width - 0.5, event.y / event.height - 0.5).times(view_width)
+  if event.touch and free_cell_near(point) is some(cell) { return cell }
+  Cell.around(point)
+}
+
+fn free_cell_near(point: Vector) -> Cell? {
+  nearest = try game.free_cells.min_by(cell => cell.center().minus(point).length())
+  if nearest.center().minus(point).length() <= finger_reach { nearest } else { none }
 }
 
 fn animate(canvas: HTMLCanvasElement) {

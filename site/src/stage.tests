@@ -93,3 +93,14 @@ test "a drag that's still going when the flare strikes comes too late" {
   tab.pointer_up()
   expect_crew_in(tab, start)
 }
+
+test "a finger that just misses a tile still gets it" {
+  tab = open_deck()
+  tab.resize(390, 760)
+
+  // G9 is free, and the cell to its right is under a tank.
+  pixel = pixel_of(tab, Vector(0.8, 2.0))
+  tab.finger_down(css("#deck"), pixel.x, pixel.y)
+  tab.finger_up()
+  expect_crew_in(tab, [Cell(0, 2)])
+}
