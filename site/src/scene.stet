@@ -19,7 +19,9 @@ var exposure_map: OffscreenCanvas? = none
 task paint_exposure_map {
   restart on game.deck
 
-  @exposure_map = heat.exposure_map(game.deck)
+  map = heat.blank_map()
+  @exposure_map = map
+  await heat.paint_map(map, game.deck)
 }
 
 // `time` is in seconds, and only drives decoration.

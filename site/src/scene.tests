@@ -40,7 +40,7 @@ test "the reveal paints the deck by its doses, and frames the best spots" {
   // This looks just below each number. It skips a shadow's edge, where one pixel matters too much.
   var checked = List<Int>()
   for cell in first.deck.free_cells().filter(cell => not first.crew.has(cell)) {
-    spot = cell.center().plus(Vector(0.0, 4.0 / 15.0))
+    spot = cell.center().plus(Vector(0.0, 0.25))
     dose = first.deck.dose_at(spot)
     around = [0.0, 90.0, 180.0, 270.0].map(bearing => spot.plus(Vector.toward(bearing).times(0.07)))
     if around.any(near => (first.deck.dose_at(near) - dose).abs() > 30) { continue }

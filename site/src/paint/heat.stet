@@ -25,25 +25,27 @@ const ramp = [
 const ramp_step = 200
 
 // With a whole number of samples to the meter, one falls exactly on the center of each cell.
-const samples_per_meter = 15
+const samples_per_meter = 20
 const samples_to_hull = (hull_radius * F64(samples_per_meter)).ceil().to_int_clamped()
 const map_size = samples_to_hull * 2 + 1
 
-// This takes tens of thousands of doses, so it's done once for each deck and not for each frame.
-pub fn exposure_map(deck: Deck) -> OffscreenCanvas {
-  var pixels = List<u8>()
-  for row in -samples_to_hull..=samples_to_hull {
-    for column in -samples_to_hull..=samples_to_hull {
-      spot = Vector(F64(column) / F64(samples_per_meter), F64(row) / F64(samples_per_meter))
-      add_pixel(edit pixels, deck.dose_at(spot))
-    }
-  }
+pub fn blank_map() -> OffscreenCanvas { OffscreenCanvas(map_size, map_size) }
 
-  map = OffscreenCanvas(map_size, map_size)
-  pen = map.get_context("2d") else panic("a new canvas has no 2D context")
-  pen.put_image_data(ImageData(Uint8ClampedArray(pixels), map_size), 0, 0)
-  map
+// This takes tens of thousands of doses, so it pauses every few rows to keep the page responsive.
+pub fn paint_map(map: OffscreenCanvas, deck: Deck) {
+  pen = map.get_context("2d") else return
+  for row in 0..map_size {
+    var pixels = List<u8>()
+    for column in 0..map_size {
+      add_pixel(edit pixels, deck.dose_at(Vector(sample_position(column), sample_position(row))))
+    }
+
+    pen.put_image_data(ImageData(Uint8ClampedArray(pixels), map_size), 0, row)
+    if row % 8 == 7 { await sleep(1ms) }
+  }
 }
+
+fn sample_position(index: Int) -> F64 { F64(index - samples_to_hull) / F64(samples_per_meter) }
 
 fn add_pixel(edit pixels: List<u8>, dose: Dose) {
   band = min(dose / ramp_step, ramp.size - 2)
