@@ -14,10 +14,12 @@
   --water: #6fd3ff;
   --safe: #5dffb5;
   --alarm: #ff6b6b;
+  background: var(--space);
 }
 
 /* The stars are three grids whose sizes share no factor, so they never seem to repeat. */
 .game {
+  --border: var(--edge);
   background:
     radial-gradient(1px 1px at 30px 50px, #fff9, transparent) 0 0 / 157px 131px,
     radial-gradient(1px 1px at 140px 20px, #fffc, transparent) 0 0 / 233px 197px,
@@ -72,7 +74,12 @@ canvas { display: block; width: 100%; height: auto; aspect-ratio: 1 }
 
 .notice { min-height: 1.5em; color: var(--soft) }
 
-.panel h1 { font-size: 0.8rem; letter-spacing: 0.08em; text-transform: uppercase; color: var(--water) }
+.panel h1 {
+  font-size: 0.8rem;
+  letter-spacing: 0.08em;
+  text-transform: uppercase;
+  color: var(--water);
+}
 .panel h2 { font-size: 1.5rem; line-height: 1.2 }
 .panel hgroup p, .hint { font-size: 0.875rem; color: var(--soft) }
 .lead { font-size: 1.05rem; line-height: 1.45 }
@@ -92,30 +99,79 @@ button.go {
 button.go:hover:enabled { background: #ffd76a }
 button.go:active:enabled { translate: 0 3px; box-shadow: 0 1px 0 #b3770a }
 
-.overlay { position: absolute; inset: 15%; display: grid; place-content: center; justify-items: center; gap: 1.25rem }
+.overlay {
+  position: absolute;
+  inset: 15%;
+  display: grid;
+  place-content: center;
+  justify-items: center;
+  gap: 1.25rem;
+}
 .lineup { display: flex }
 .lineup .portrait { width: 13vmin }
 
-.figures { display: grid; grid-auto-flow: column; grid-auto-columns: 1fr; grid-template-columns: none; gap: 0.5rem }
-.figures div { display: block; padding: 0.5rem; border-radius: var(--radius); background: #0a0e2288; text-align: center }
+.figures {
+  display: grid;
+  grid-auto-flow: column;
+  grid-auto-columns: 1fr;
+  grid-template-columns: none;
+  gap: 0.5rem;
+}
+.figures div {
+  display: block;
+  padding: 0.5rem;
+  border-radius: var(--radius);
+  background: #0a0e2288;
+  text-align: center;
+}
 .figures dt { font-size: 0.8rem; color: var(--soft) }
 .figures dd { margin: 0; font-size: 1.5rem; font-weight: 700 }
 
-.countdown { font-size: clamp(2.5rem, 12vmin, 6rem); font-weight: 800; line-height: 1; text-align: center }
+.countdown {
+  font-size: clamp(2.5rem, 12vmin, 6rem);
+  font-weight: 800;
+  line-height: 1;
+  text-align: center;
+}
 .countdown.urgent { color: var(--alarm) }
 
-.legend { display: flex; align-items: center; gap: 0.5rem; font-size: 0.8rem; color: var(--soft); white-space: nowrap }
-.legend .ramp { flex: 1; height: 0.7rem; border-radius: 1rem; outline: 1px solid var(--edge); background: linear-gradient(to right, #0e0c34, #441874, #90287e, #dc4a64, #fa905c, #fdde96) }
-.legend .frame { width: 0.9rem; height: 0.9rem; margin-left: 0.5rem; border: 2px solid var(--safe); border-radius: 4px }
+.legend {
+  display: flex;
+  align-items: center;
+  gap: 0.5rem;
+  font-size: 0.8rem;
+  color: var(--soft);
+  white-space: nowrap;
+}
+.legend .ramp {
+  flex: 1;
+  height: 0.7rem;
+  border-radius: 1rem;
+  outline: 1px solid var(--edge);
+  background: linear-gradient(to right, #0e0c34, #441874, #90287e, #dc4a64, #fa905c, #fdde96);
+}
+.legend .frame {
+  width: 0.9rem;
+  height: 0.9rem;
+  margin-left: 0.5rem;
+  border: 2px solid var(--safe);
+  border-radius: 4px;
+}
 
 .verdict { display: flex; align-items: center; gap: 0.6rem; font-weight: 700 }
 
-.stars { display: inline-flex; gap: 2px; color: #56628f }
+.stars { display: inline-flex; gap: 2px; vertical-align: middle; color: #56628f }
 .stars svg { display: block; width: 1.25em; height: 1.25em }
 .stars .earned svg { color: var(--sun); fill: currentColor }
 
 .panel .ledger { border: 0; background: none; --row-background: transparent }
-.panel .ledger :is(th, td) { height: 2rem; padding: 0 0.35rem; background: none; font-size: 0.85rem }
+.panel .ledger :is(th, td) {
+  height: 2rem;
+  padding: 0 0.35rem;
+  background: none;
+  box-shadow: none;
+  font-size: 0.85rem;
+}
 .panel .ledger th { color: var(--soft) }
 .ledger .portrait { width: 1.6rem }
 .ledger .who { display: flex; align-items: center; gap: 0.25rem }
@@ -123,7 +179,12 @@ button.go:active:enabled { translate: 0 3px; box-shadow: 0 1px 0 #b3770a }
 .ledger .spot b { color: white }
 .ledger .spot.best b, .ledger .perfect { color: var(--safe) }
 
-.probe { padding: 0.6rem 0.75rem; border-radius: var(--radius); background: #0a0e2288; font-size: 0.85rem }
+.probe {
+  padding: 0.6rem 0.75rem;
+  border-radius: var(--radius);
+  background: #0a0e2288;
+  font-size: 0.85rem;
+}
 .probe ul { display: grid; gap: 0.25rem; padding: 0.35rem 0 0; list-style: none }
 .probe :is(header, li) { display: flex; align-items: center; gap: 0.5rem; margin: 0 }
 .probe header :is(h3, b) { font-size: 1rem }
@@ -134,7 +195,12 @@ button.go:active:enabled { translate: 0 3px; box-shadow: 0 1px 0 #b3770a }
 .probe .sun { padding: 0 0.4rem; border-radius: 1rem; color: var(--space); font-weight: 700 }
 
 .ledger button.link { color: var(--water); font-size: inherit }
-.ledger button.link[aria-pressed="true"] { background: none; color: var(--sun); font-weight: 700; text-decoration: none }
+.ledger button.link[aria-pressed="true"] {
+  background: none;
+  color: var(--sun);
+  font-weight: 700;
+  text-decoration: none;
+}
 
 .total { color: var(--soft); line-height: 1 }
 .total b { color: var(--sun); font-size: 3rem }
@@ -142,14 +208,33 @@ button.go:active:enabled { translate: 0 3px; box-shadow: 0 1px 0 #b3770a }
 .masthead { display: flex; align-items: center; margin-bottom: -0.6rem }
 .masthead h1 { flex: 1 }
 .masthead.large { align-items: start; margin: 0 }
-.masthead.large h1 { font-size: clamp(1.4rem, 5vmin, 2.4rem); font-weight: 800; line-height: 1.05; letter-spacing: -0.02em; text-transform: none }
+.masthead.large h1 {
+  font-size: clamp(1.4rem, 5vmin, 2.4rem);
+  font-weight: 800;
+  line-height: 1.05;
+  letter-spacing: -0.02em;
+  text-transform: none;
+}
 
 .lead b { color: var(--sun) }
 
-.panel > button:not(.go) { height: 2.5rem; border: 1px solid #56628f; border-radius: 2rem; background: #2a3460 }
+.panel > button:not(.go) {
+  height: 2.5rem;
+  border: 1px solid #56628f;
+  border-radius: 2rem;
+  background: #2a3460;
+}
 .panel > button:not(.go):hover { background: #38447d }
 
 dialog { border: 1px solid var(--edge); background: #181f40 }
+
+.panel dl.shortcuts {
+  display: grid;
+  grid-template-columns: 1fr 1fr;
+  column-gap: 1.25rem;
+  font-size: 0.85rem;
+}
+.panel kbd { color: white }
 
 @media (max-aspect-ratio: 1), (max-width: 36rem) {
   .game {
@@ -160,5 +245,9 @@ dialog { border: 1px solid var(--edge); background: #181f40 }
   }
 
   .stage { position: relative; inset: auto }
-  .panel { margin-inline: 0.5rem; padding: 1rem }
+  .panel { position: relative; margin-inline: 0.5rem; padding: 0.75rem 1rem 1rem }
+
+  /* The count moves up beside the title, so that all of the controls fit under the deck. */
+  .countdown { position: absolute; top: 3rem; right: 1.25rem; font-size: 2.25rem }
+  .panel:has(.countdown) h2 { font-size: 1.05rem }
 }

@@ -97,7 +97,9 @@ pub fn open_shutters() {
 }
 
 pub fn end_warning() {
-  if @phase == :warning { enter(:strike) }
+  if @phase != :warning { return }
+  enter(:strike)
+  Window.focus("deck")
 }
 
 // After a flare, the cursor stays on the last free cell, so that its sums can be read at leisure.

@@ -14,7 +14,7 @@ const standing_commands: List<Command<Order>> = [
   Command { id: :step(0, 1), label: "Point down", keys: "down" },
   Command { id: :send, label: "Hide here", keys: "enter" },
   Command { id: :brace, label: "Brace early", keys: "b" },
-  Command { id: :go_on, label: "Go on after a flare", keys: "n" },
+  Command { id: :go_on, label: "Next flare", keys: "n" },
 ]
 
 pub live commands = standing_commands + List.filled_by(game.round.crew.size, select_command)

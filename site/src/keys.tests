@@ -21,7 +21,7 @@ test "a flare can be played from start to finish by keyboard" {
 
   // From C8, the probe goes by D8 and E8, and then jumps a tank.
   press_all(tab, "right right right")
-  expect tab.texts(css(".probe h3")) == ["Tile H8"]
+  expect tab.texts(css(".probe h3")) == ["Dose in H8"]
   press_all(tab, "n n")
   expect tab.is_visible("Flare 2 of 6") and tab.is_focused("Open the shutters")
 }
@@ -42,10 +42,10 @@ test "the keys still work after someone is selected by their button" {
 test "the first screen's deck can be probed, but not played" {
   tab = open_page("/")
   before = tab.attribute(css("#deck"), "aria-label")
-  expect tab.texts(css(".probe h3")) == ["Tile G8"]
+  expect tab.texts(css(".probe h3")) == ["Dose in G8"]
   tab.focus(css("#deck"))
   press_all(tab, "left enter b n")
-  expect tab.texts(css(".probe h3")) != ["Tile G8"]
+  expect tab.texts(css(".probe h3")) != ["Dose in G8"]
   expect tab.attribute(css("#deck"), "aria-label") == before
   expect tab.is_visible("Play today's voyage")
 }

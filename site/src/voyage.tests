@@ -38,7 +38,7 @@ test "a whole voyage ends in a log of its six flares" {
 
   tab.click("First Light")
   expect_crew_in(tab, opening_spots)
-  expect tab.texts(css(".probe h3, .probe header b")) == ["Tile F5", "34.5"]
+  expect tab.texts(css(".probe h3, .probe header b")) == ["Dose in F5", "34.5"]
 
   // Leaving asks first only if there are scores, so this shows that the old ones have gone.
   tab.click("Play another voyage")

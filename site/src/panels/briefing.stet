@@ -35,6 +35,7 @@ pub view Briefing() {
     "Pick a floor tile for each of the crew in turn, or drag them. The number on each sun is that "
     "beam's strength, and every meter of water halves it. Tiles are a meter apart."
   </p>
+  <p class="hint">"Leaving everyone where they are scores 0, and the best spots score 100."</p>
   <details class="wide-only">
     <summary>"Keys"</summary>
     <shortcuts.Sheet commands={keys.commands}/>

@@ -8,8 +8,6 @@ pub view Portrait(who: Character, mood: Mood) {
   <canvas
     class="portrait"
     key="{who.name} {mood.name}"
-    width="144"
-    height="144"
     aria-hidden="true"
     on.mount={paint(element, who, mood)}
   ></canvas>
@@ -17,6 +15,11 @@ pub view Portrait(who: Character, mood: Mood) {
 
 fn paint(canvas: HTMLCanvasElement, who: Character, mood: Mood) {
   pen = canvas.get_context("2d") else return
-  pen.scale(120, 120)
+
+  // Twice the pixels that it covers keeps it sharp on a dense screen.
+  pixels = max(canvas.client_width * 2, 48)
+  canvas.width = pixels
+  canvas.height = pixels
+  pen.scale(F64(pixels) / 1.2, F64(pixels) / 1.2)
   draw_character(pen, who, Vector(0.6, 0.66), mood)
 }

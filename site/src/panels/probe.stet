@@ -9,7 +9,7 @@ pub view Probe() {
 
   <section class="probe" aria-label="How the dose adds up">
     <header>
-      <h3>"Tile {cell.name()}"</h3>
+      <h3>"Dose in {cell.name()}"</h3>
       <small>"Point at any tile"</small>
       <b>{units(game.deck.dose(cell))}</b>
     </header>

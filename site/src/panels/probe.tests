@@ -12,7 +12,7 @@ test "the probe starts on whoever was worst off" {
   click_cell(tab, Cell(0, 2))
   click_cell(tab, Cell(1, -2))
   brace(tab)
-  expect tab.texts(css(".probe h3, .probe header b")) == ["Tile H5", "75.9"]
+  expect tab.texts(css(".probe h3, .probe header b")) == ["Dose in H5", "75.9"]
   expect tab.texts(css(".probe li > *")) == ["60", "no water", "60.0", "40", "1.33 m", "15.9"]
 }
 
@@ -24,7 +24,7 @@ test "pointing at a tile adds up its water, and draws the wet part of each ray" 
   // The probe stays on the last tile while the pointer crosses a tank, or leaves the floor.
   point_at(tab, Cell(-5, -1))
   point_at(tab, Cell(-8, -1))
-  expect tab.texts(css(".probe h3, .probe b")) == ["Tile C7", "18.9", "16.8", "2.1"]
+  expect tab.texts(css(".probe h3, .probe b")) == ["Dose in C7", "18.9", "16.8", "2.1"]
   expect tab.texts(css(".probe .water")) == ["1.84 m", "1.57 + 0.88 + 1.83 = 4.28 m"]
 
   wait(250ms)

@@ -57,7 +57,7 @@ pub const levels: List<Level> = [
   },
   Level {
     title: "The Big One",
-    advice: "Four directions, and the cat has got out. That's two seconds each.",
+    advice: "Four directions, and the cat has got out. Good luck.",
     crew_size: 5,
     strengths: [40, 30, 20, 10],
     round: 7,
