@@ -1,8 +1,9 @@
 import test_tabs { TestColor, wait }
 
-import ./helpers { brace, color_at, open_deck }
+import ./helpers { brace, color_at, open_deck, open_page, point_at, water_color }
 import ./rules/cell { Cell }
 import ./rules/shipyard
+import ./rules/tank { Tank }
 import ./rules/vector { Vector }
 
 with test_tabs
@@ -20,6 +21,29 @@ fn dose_shown(color: TestColor) -> Int {
 }
 
 fn left_edge(cell: Cell) -> Vector { cell.center().plus(Vector(-0.45, 0.1)) }
+
+// Two points, just inside and just outside a tank's edge, on a side that has no glint or bubbles.
+fn astride_edge(tank: Tank) -> List<Vector> {
+  (direction, wet, dry) = match tank.shape {
+    :round(radius) => (Vector.toward(225.0), radius - 0.09, radius + 0.09)
+    :hollow(_, hole) => (Vector.toward(200.0), hole + 0.09, hole - 0.09)
+    :slanted(axis, length, _) => (axis, length / 2.0 - 0.09, length / 2.0 + 0.09)
+  }
+
+  [wet, dry].map(distance => tank.center.plus(direction.times(distance)))
+}
+
+test "every shape of tank is drawn just where the rules have its water" {
+  set_time_limit(2m)
+  tab = open_page("/")
+
+  // The probe's rays cross no tank from this corner.
+  point_at(tab, Cell(-4, -5))
+  wait(500ms)
+  for tank in shipyard.solved_example().deck.tanks {
+    expect astride_edge(tank).map(spot => color_at(tab, spot) == water_color) == [true, false]
+  }
+}
 
 test "nothing gives the answer away during the warning" {
   tab = open_deck()

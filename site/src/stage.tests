@@ -17,13 +17,6 @@ fn touch(tab: BrowserTab, cell: Cell, finger: Int = 1) {
   tab.finger_down(css("#deck"), pixel.x, pixel.y, finger)
 }
 
-test "tanks are drawn where the rules have them, and a hollow one is dry inside" {
-  tab = open_deck()
-  for tank in round.deck.tanks {
-    expect (color_at(tab, tank.center) == water_color) == (tank.shape is not :hollow(_, _))
-  }
-}
-
 test "each click places the next of the crew, who is then drawn there" {
   tab = open_deck()
   for cell in best { click_cell(tab, cell) }

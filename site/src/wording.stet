@@ -7,6 +7,10 @@ pub fn units(dose: Dose) -> Text { "{dose / 10}.{dose % 10}" }
 
 expect [0, 7, 275, 1000].map(dose => units(dose)) == ["0.0", "0.7", "27.5", "100.0"]
 
+pub fn whole_units(dose: Dose) -> Text { "{(dose + 5) / 10}" }
+
+expect [4, 344, 345, 1000].map(dose => whole_units(dose)) == ["0", "34", "35", "100"]
+
 fn meters(water: Centimeters) -> Text { "{water / 100}.{(water % 100).zero_pad(2)}" }
 
 pub fn water_sum(layers: [Centimeters]) -> Text {

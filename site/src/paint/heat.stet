@@ -6,6 +6,7 @@ import ../rules/deck { Deck }
 import ../rules/shielding { Dose }
 import ../rules/shipyard { hull_radius }
 import ../rules/vector { Vector, origin }
+import ../wording { whole_units }
 import ./shapes { Pen, fill, ink, label, stroke, trace_circle }
 import ./ship { trace_tile }
 
@@ -70,7 +71,7 @@ pub fn draw_dose(pen: Pen, cell: Cell, dose: Dose) {
   is_bright = dose > 600
   trace_tile(pen, cell)
   stroke(pen, if is_bright { "rgb(10 14 34 / 0.22)" } else { "rgb(255 255 255 / 0.2)" }, 0.025)
-  label(pen, "{(dose + 5) / 10}", cell.center(), 0.36, if is_bright { ink } else { "white" })
+  label(pen, whole_units(dose), cell.center(), 0.36, if is_bright { ink } else { "white" })
 }
 
 pub fn draw_best_frame(pen: Pen, cell: Cell) {

@@ -1,0 +1,24 @@
+import test_tabs { css }
+
+import ./helpers { brace, open_deck, open_page, open_shutters }
+
+with test_tabs
+
+test "on a small phone, the deck and its controls are on the screen together" {
+  tab = open_page("/?voyage=1")
+  tab.resize(360, 700)
+  expect not tab.overflows_horizontally(css("html"))
+  tab.click("Play voyage 1")
+  open_shutters(tab)
+  button = tab.bounding_box("Brace now")
+  expect tab.bounding_box(css("#deck")).y >= 0.0 and button.y + button.height <= 700.0
+  brace(tab)
+  expect not tab.overflows_horizontally(css("html, .ledger"))
+}
+
+test "clicking and typing at random breaks nothing" {
+  set_time_limit(5m)
+  tab = open_deck()
+  tab.resize(390, 760)
+  tab.run_random_steps(40)
+}
