@@ -37,6 +37,16 @@ pub fn best_cells(deck: Deck, crew_size: Size) -> List<Cell> {
   cells
 }
 
+// Where a crew of this size would be most exposed.
+pub fn worst_cells(deck: Deck, crew_size: Size) -> List<Cell> {
+  ranked = ranked_cells(deck)
+  ranked[max(0, ranked.size - crew_size)..]
+}
+
+pub spec fn worst_total(deck: Deck, crew_size: Size) -> Int {
+  worst_cells(deck, crew_size).sum(cell => deck.dose(cell))
+}
+
 // Wherever a player puts the crew, their total dose is at least that of the best spots.
 pub proof fn nobody_beats_the_best(deck: Deck, crew: [Cell]) {
   require is_placement(deck, crew)
@@ -57,5 +67,27 @@ proof fn front_is_lowest(deck: Deck, ranked: [Cell], crew: [Cell]) {
   if crew.size > 0 {
     at = crew.find(ranked[0]) else 0
     front_is_lowest(deck, ranked[1..], crew[..at] + crew[at + 1..])
+  }
+}
+
+// Nor is their total dose ever more than that of the most exposed cells.
+pub proof fn nobody_exceeds_the_worst(deck: Deck, crew: [Cell]) {
+  require is_placement(deck, crew)
+  claim crew.sum(cell => deck.dose(cell)) <= worst_total(deck, crew.size)
+
+  back_is_highest(deck, ranked_cells(deck), crew)
+}
+
+// This is the argument of `front_is_lowest`, from the other end.
+proof fn back_is_highest(deck: Deck, ranked: [Cell], crew: [Cell]) {
+  require is_ranked(deck, ranked) and are_distinct(crew)
+  require every cell in crew { ranked.has(cell) }
+  claim crew.size <= ranked.size
+  claim crew.sum(cell => deck.dose(cell))
+    <= ranked[ranked.size - crew.size..].sum(cell => deck.dose(cell))
+
+  if crew.size > 0 {
+    at = crew.find(ranked[ranked.size - 1]) else 0
+    back_is_highest(deck, ranked[..ranked.size - 1], crew[..at] + crew[at + 1..])
   }
 }
