@@ -23,7 +23,7 @@ pub data Span { from: F64, to: F64 }
 
 const missed = Span { from: 0.0, to: 0.0 }
 
-fn Span.centimeters(self) -> Centimeters {
+pub fn Span.centimeters(self) -> Centimeters {
   if @to <= @from { return 0 }
   ((@to - @from) * 100.0).round().to_int_clamped(low: 0)
 }
@@ -59,7 +59,7 @@ pub fn Tank.clearance(self, point: Vector) -> F64 {
   }
 }
 
-fn Tank.outer_span(self, ray: Ray) -> Span {
+pub fn Tank.outer_span(self, ray: Ray) -> Span {
   match @shape {
     :round(radius) | :hollow(radius, _) => disk_span(ray, @center, radius)
     :slanted(axis, length, width) => {
@@ -77,7 +77,7 @@ fn Tank.hole_span(self, ray: Ray) -> Span {
   if @shape is :hollow(_, hole) { disk_span(ray, @center, hole) } else { missed }
 }
 
-fn disk_span(ray: Ray, center: Vector, radius: F64) -> Span {
+pub fn disk_span(ray: Ray, center: Vector, radius: F64) -> Span {
   to_center = center.minus(ray.origin)
   aside = to_center.dot(ray.direction.across())
   if aside.abs() >= radius { return missed }
@@ -87,7 +87,7 @@ fn disk_span(ray: Ray, center: Vector, radius: F64) -> Span {
 }
 
 // Where the ray is inside an endless strip, whose thickness is measured along `normal`.
-fn strip_span(ray: Ray, center: Vector, normal: Vector, thickness: F64) -> Span {
+pub fn strip_span(ray: Ray, center: Vector, normal: Vector, thickness: F64) -> Span {
   gap = center.minus(ray.origin).dot(normal)
   approach = ray.direction.dot(normal)
   if approach == 0.0 {
