@@ -89,6 +89,49 @@ test "a better record that another tab sets meanwhile is kept" {
   expect tab.is_visible("Your best voyage: 550 of 600")
 }
 
+// Sits out a voyage. For each flare, this gives the crew's dose, the best dose and the best spots.
+fn sit_out(tab: BrowserTab) -> List<Text> {
+  var seen = List<Text>()
+  for index in 0..6 {
+    open_shutters(tab)
+    brace(tab)
+    spots = tab.texts(css(".spot.best")).map(spot => Text(spot.cut(' ').0))
+    seen.push((tab.texts(css(".figures dd"))[..2] + spots).join(" "))
+    tab.click(if index < 5 { "Next flare" } else { "Finish the voyage" })
+  }
+
+  seen
+}
+
+test "a friend's link gives the same six decks, in another browser and on another date" {
+  set_time_limit(5m)
+
+  // These are the figures of voyage 20270301 in shipyard.tests.
+  flares: List<Text> = [
+    "200.0 19.7 D7 D4",
+    "300.0 35.3 I12 J12 K12",
+    "300.0 47.0 K9 G6 K10",
+    "300.0 92.2 G1 F1 H4",
+    "384.7 100.4 C10 E7 G6 D11",
+    "395.0 115.0 G7 G8 J8 K8 H9",
+  ]
+
+  mine = open_page("/?voyage=1")
+  mine.click("Play today's voyage")
+  expect sit_out(mine) == flares
+  mine.click("Copy a challenge for a friend")
+  query = (mine.copied() else "").cut_last('/').1 else ""
+  mine.close()
+
+  friend = open_blank_tab(browser: "phone")
+  friend.set_time_zone("Pacific/Honolulu")
+  friend.resize(390, 760)
+  friend.visit("/{query}")
+  friend.set_frame_rate(4)
+  friend.click("Play voyage 20270301")
+  expect sit_out(friend) == flares
+}
+
 test "a double click on Next flare doesn't skip one" {
   tab = open_deck()
   brace(tab)
