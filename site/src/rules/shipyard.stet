@@ -1,4 +1,5 @@
 // Lays out the decks. A voyage's number decides all of them, so two people can play the same ones.
+// That's why this draws only by `below` and `float`, which Stet keeps the same in every release.
 import random { Rng }
 
 import ./cell { Cell, reach }
@@ -37,10 +38,11 @@ pub fn solved_example() -> Round {
 
 // The beams are at least 50 degrees apart, so that each is a problem of its own.
 fn aim_beams(edit rng: Rng, strengths: [Strength]) -> List<Beam> {
+  (least_turn, most_turn) = (50, 300 / strengths.size + 10)
   var beams = List<Beam>(), bearing = rng.below(360)
   for strength in strengths {
     beams.push(Beam { source: Vector.toward(F64(bearing)), strength })
-    bearing += rng.between(50, 300 / strengths.size + 10)
+    bearing += least_turn + rng.below(most_turn - least_turn + 1)
   }
 
   beams
