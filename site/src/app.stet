@@ -9,9 +9,15 @@ import ./panels/results { Results }
 import ./panels/warning { Warning }
 import ./panels/welcome { Welcome }
 import ./rules/levels { levels }
+import ./rules/play { Play }
+import ./rules/round { Round }
+import ./rules/shipyard
 import ./saved
 import ./stage { Stage }
 import ./voyage
+
+// No handler can go round the clock to move someone. The first screen's example is never played.
+claim never uses Round.send except [Play.send, shipyard.solved_example]
 
 view Page() {
   <main class="game dark">

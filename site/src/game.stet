@@ -1,38 +1,23 @@
 // The state of the flare that's on the screen, and every way that it changes.
 import ./cast { character }
 import ./rules/cell { Cell }
+import ./rules/play { Play, warning_seconds }
 import ./rules/round { Round }
 import ./rules/score { stars }
 import ./rules/shipyard
 import ./rules/vector { Vector }
 import ./sound
 
-pub const warning_seconds = 10.0
+// This changes in every frame, so views read the live values below, which seldom do.
+pub var play = Play.finished(shipyard.solved_example())
 
-// The crew can be moved only during the warning. While the shutters are opening they can't, so a
-// double click on the button that opens them doesn't send anyone anywhere.
-pub type Phase = briefing | opening | warning | strike | results
-
-pub var phase = Phase.results
-pub var has_countdown = true
-pub var seconds_in_phase = 0.0
-
-// How long a phase lasts and what follows it. The others wait for the player.
-live timing: (F64, Phase)? = match @phase {
-  :opening => some((0.5, :warning))
-  :warning if @has_countdown => some((warning_seconds, :strike))
-  :strike => some((1.75, :results))
-  else => none
-}
-
+pub live phase = @play.phase
+pub live has_countdown = @play.has_countdown
 pub live is_alarm_on = @phase is :opening | :warning | :strike
+pub live progress = @play.progress()
+pub live seconds_left = (warning_seconds - @play.seconds_in_phase).ceil().to_int_clamped()
 
-// How far a timed phase has got, from 0 to 1.
-pub live progress = if @timing is some((length, _)) { @seconds_in_phase / length } else { 0.0 }
-
-pub live seconds_left = (warning_seconds - @seconds_in_phase).ceil().to_int_clamped()
-
-pub var round = shipyard.solved_example()
+pub live round = @play.round
 pub live outcome = @round.outcome()
 pub live deck = @round.deck
 pub live free_cells = @deck.free_cells()
@@ -52,26 +37,24 @@ pub var notice = ""
 pub var figures: List<Vector> = @round.crew.map(cell => cell.center())
 
 // Puts a new round behind the shutters.
-pub fn begin(next: Round, is_timed: Bool) {
-  @has_countdown = is_timed
-  load(next, :briefing)
-}
+pub fn begin(next: Round, is_timed: Bool) { load(Play(next, is_timed)) }
 
 // Shows the results of a round that's over.
-pub fn show(finished: Round) { load(finished, :results) }
-
-fn load(next: Round, first_phase: Phase) {
-  @round = next
-  @figures = next.crew.map(cell => cell.center())
-  @waiting = List.filled_by(next.crew.size, member => member)
-  enter(first_phase)
+pub fn show(finished: Round) {
+  load(Play.finished(finished))
+  point_at_worst_off()
 }
 
-fn enter(next: Phase) {
-  previous = @phase
-  @phase = next
-  @seconds_in_phase = 0.0
-  match next {
+fn load(next: Play) {
+  @play = next
+  @figures = next.round.crew.map(cell => cell.center())
+  @waiting = List.filled_by(next.round.crew.size, member => member)
+}
+
+fn point_at_worst_off() { @cursor = @round.crew.max_by(cell => @deck.dose(cell)) }
+
+fn announce_phase() {
+  match @phase {
     :briefing | :warning => {}
     :opening => {
       select(0)
@@ -83,22 +66,22 @@ fn enter(next: Phase) {
       sound.play(:flare)
     }
     :results => {
-      @cursor = @round.crew.max_by(cell => @deck.dose(cell))
-      if previous == :strike { sound.play(:fanfare(stars(@outcome.score))) }
+      point_at_worst_off()
+      sound.play(:fanfare(stars(@outcome.score)))
     }
   }
 }
 
 pub fn open_shutters() {
-  if @phase != :briefing { return }
-  enter(:opening)
+  if not @play.open_shutters() { return }
+  announce_phase()
   Window.focus("deck")
   Window.scroll_into_view("deck")
 }
 
 pub fn end_warning() {
-  if @phase != :warning { return }
-  enter(:strike)
+  if not @play.brace() { return }
+  announce_phase()
   Window.focus("deck")
 }
 
@@ -131,7 +114,7 @@ pub fn select(member: Size) {
 pub fn send_selected(cell: Cell) {
   if @phase != :warning { return }
   name = character(@selected).label
-  if @round.send(@selected, cell) {
+  if @play.send(@selected, cell) {
     @notice = "{name} runs to {cell.name()}."
     sound.play(:moved)
     select_next()
@@ -158,8 +141,7 @@ task tick_last_seconds {
 }
 
 pub fn advance(seconds: F64) {
-  @seconds_in_phase += seconds
-  if @timing is some((length, next)) and @seconds_in_phase >= length { enter(next) }
+  if @play.advance(seconds) { announce_phase() }
   move_figures(seconds)
 }
 

@@ -4,6 +4,7 @@ import widgets/shortcuts
 import ../cast { character }
 import ../game
 import ../keys
+import ../rules/play { warning_seconds }
 import ../voyage
 import ./portrait { Portrait }
 
@@ -27,7 +28,7 @@ pub view Briefing() {
     <div>
       <dt>"Seconds"</dt>
       <dd>
-        if game.has_countdown { "{game.warning_seconds.to_fixed(0)}" } else { "∞" }
+        if game.has_countdown { "{warning_seconds.to_fixed(0)}" } else { "∞" }
       </dd>
     </div>
   </dl>

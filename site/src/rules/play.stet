@@ -1,0 +1,114 @@
+// A round as it's played against the clock, from the briefing to the results.
+import ./cell { Cell }
+import ./round { Round }
+
+pub const warning_seconds = 10.0
+
+// The crew can be moved only during the warning. While the shutters are opening they can't, so a
+// double click on the button that opens them doesn't send anyone anywhere.
+pub type Phase = briefing | opening | warning | strike | results
+
+// Other files can't write these fields, so no handler can move the crew or the clock by itself.
+pub type Play {
+  pub readonly round: Round,
+  pub readonly phase: Phase,
+  pub readonly has_countdown: Bool,
+  pub readonly seconds_in_phase: F64 = 0.0,
+}
+  claim if @phase == :warning and @has_countdown { @seconds_in_phase < 10.0 }
+
+pub fn Play.new(round: Round, has_countdown: Bool) -> Play {
+  claim identical(result.round, round) and result.has_countdown == has_countdown
+  claim result.phase == :briefing
+
+  Play { round, phase: :briefing, has_countdown }
+}
+
+// A round that's over, and can only be looked at.
+pub fn Play.finished(round: Round) -> Play {
+  claim identical(result.round, round) and result.phase == :results
+
+  Play { round, phase: :results, has_countdown: false }
+}
+
+// How long a phase lasts and what follows it. The others wait for the player.
+fn timing(phase: Phase, has_countdown: Bool) -> (F64, Phase)? {
+  match phase {
+    :opening => some((0.5, :warning))
+    :warning if has_countdown => some((warning_seconds, :strike))
+    :strike => some((1.75, :results))
+    else => none
+  }
+}
+
+// How far a timed phase has got, from 0 to 1.
+pub fn Play.progress(self) -> F64 {
+  (length, _) = timing(@phase, @has_countdown) else return 0.0
+  @seconds_in_phase / length
+}
+
+// The next phase has just begun, and nothing else has changed. Phases change in no other way, so a
+// warning can't come twice.
+spec fn Play.follows(self, before: Play) -> Bool {
+  Int(@phase) == Int(before.phase) + 1
+    and @seconds_in_phase == 0.0
+    and identical(@round, before.round)
+    and @has_countdown == before.has_countdown
+}
+
+pub fn Play.open_shutters(edit self) -> Bool {
+  claim result == (old @phase == :briefing)
+  claim if result { @follows(old self) } else { identical(self, old self) }
+
+  if @phase != :briefing { return false }
+  @phase = :opening
+  @seconds_in_phase = 0.0
+  true
+}
+
+// Ends the warning early.
+pub fn Play.brace(edit self) -> Bool {
+  claim result == (old @phase == :warning)
+  claim if result { @follows(old self) } else { identical(self, old self) }
+
+  if @phase != :warning { return false }
+  @phase = :strike
+  @seconds_in_phase = 0.0
+  true
+}
+
+// Lets time pass, and returns true if that began the next phase.
+pub fn Play.advance(edit self, seconds: F64) -> Bool {
+  spec elapsed = old @seconds_in_phase + seconds
+  claim if result { @follows(old self) }
+  claim if not result {
+    identical(self, Play { ..old self, seconds_in_phase: elapsed })
+  }
+
+  claim if old @phase == :warning { result == (@has_countdown and not (elapsed < 10.0)) }
+  claim if old @phase is :briefing | :results { not result }
+
+  @seconds_in_phase += seconds
+  (length, next) = timing(@phase, @has_countdown) else return false
+  if @seconds_in_phase < length { return false }
+  @phase = next
+  @seconds_in_phase = 0.0
+  true
+}
+
+// During the warning, this is `Round.send`. At any other time it returns false.
+pub fn Play.send(edit self, member: Size, cell: Cell) -> Bool {
+  require member < @round.crew.size
+  claim result
+    == (@phase == :warning and @round.deck.is_free(cell) and not (old @round.crew).has(cell))
+  claim if result {
+    @round.crew == (old @round.crew).with_item_at(member, cell)
+  } else {
+    identical(self, old self)
+  }
+
+  claim identical(self, Play { ..old self, round: @round })
+    and identical(@round.deck, old @round.deck)
+
+  @phase == :warning and @round.send(member, cell)
+}

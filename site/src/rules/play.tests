@@ -1,0 +1,32 @@
+import ./samples { cross_deck }
+
+fn warning(has_countdown: Bool) -> Play {
+  var play = Play(Round(cross_deck(), 2), has_countdown)
+  _ = play.open_shutters()
+  _ = play.advance(0.5)
+  play
+}
+
+test "a flare goes through its phases, and takes a move only in the warning" {
+  var play = Play(Round(cross_deck(), 2), has_countdown: true)
+  expect not play.advance(60.0) and not play.brace() and not play.send(0, Cell(0, 0))
+  expect play.open_shutters() and not play.advance(0.25) and not play.send(0, Cell(0, 0))
+  expect play.advance(0.25) and play.send(0, Cell(0, 0))
+  expect not play.advance(9.75) and play.send(0, Cell(1, 0))
+  expect play.advance(0.25) and play.phase == :strike and not play.send(0, Cell(0, 0))
+  expect play.advance(1.75) and play.phase == :results and not play.send(0, Cell(0, 0))
+  expect not play.open_shutters() and play.round.crew[0] == Cell(1, 0)
+}
+
+test "with no countdown, only bracing ends the warning" {
+  var play = warning(has_countdown: false)
+  expect not play.advance(3600.0) and play.send(0, Cell(0, 0))
+  expect play.brace() and not play.send(1, Cell(1, 0))
+}
+
+test "only a timed phase has progress" {
+  has_countdown = each(true, false)
+  var play = warning(has_countdown)
+  _ = play.advance(2.5)
+  expect play.progress() == if has_countdown { 0.25 } else { 0.0 }
+}
