@@ -9,6 +9,7 @@ import ./panels/results { Results }
 import ./panels/warning { Warning }
 import ./panels/welcome { Welcome }
 import ./rules/levels { levels }
+import ./rules/logbook { Logbook }
 import ./rules/play { Play }
 import ./rules/round { Round }
 import ./rules/shipyard
@@ -18,6 +19,13 @@ import ./voyage
 
 // No handler can go round the clock to move someone. The first screen's example is never played.
 claim never uses Round.send except [Play.send, shipyard.solved_example]
+
+// A new warning comes only with a new voyage, or once the last flare has been logged.
+claim never uses Play.new except [voyage.brief]
+claim before voyage.brief(_) { Logbook.new called or Logbook.record returned true }
+
+// A record is saved only for a whole voyage.
+claim before saved.record_total(_) { Logbook.is_full returned true }
 
 view Page() {
   <main class="game dark">

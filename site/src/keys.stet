@@ -7,7 +7,8 @@ import ./voyage
 
 pub type Order = step(columns: Int, rows: Int) | select(member: Size) | send | brace | go_on
 
-const standing_commands: List<Command<Order>> = [
+// As a constant, this would stop app.stet's claims from being proved.
+live standing_commands: List<Command<Order>> = [
   Command { id: :step(-1, 0), label: "Point left", keys: "left" },
   Command { id: :step(1, 0), label: "Point right", keys: "right" },
   Command { id: :step(0, -1), label: "Point up", keys: "up" },
@@ -17,7 +18,7 @@ const standing_commands: List<Command<Order>> = [
   Command { id: :go_on, label: "Next flare", keys: "n" },
 ]
 
-pub live commands = standing_commands + List.filled_by(game.round.crew.size, select_command)
+pub live commands = @standing_commands + List.filled_by(game.round.crew.size, select_command)
 
 var listener = shortcuts.Listener()
 

@@ -1,6 +1,6 @@
-import test_tabs { BrowserTab, css, wait }
+import test_tabs { BrowserTab, css, role, wait }
 
-import ./helpers { expect_crew_in, open_briefing, open_deck, open_page }
+import ./helpers { expect_crew_in, open_briefing, open_deck, open_page, point_at }
 import ./rules/cell { Cell }
 
 with test_tabs
@@ -24,6 +24,25 @@ test "a flare can be played from start to finish by keyboard" {
   expect tab.texts(css(".probe h3")) == ["Dose in H8"]
   press_all(tab, "n n")
   expect tab.is_visible("Flare 2 of 6") and tab.is_focused("Open the shutters")
+}
+
+test "no key moves anyone, or goes on, before or after the warning" {
+  tab = open_briefing()
+  start = [Cell(4, -5), Cell(4, 0)]
+
+  // At each Enter the cursor is on a free cell: G9, then H7, and then C7.
+  tab.focus(css("#deck"))
+  press_all(tab, "down enter b n")
+  tab.click("Open the shutters")
+  press_all(tab, "right enter b n")
+  wait(10750ms)
+  press_all(tab, "enter b n")
+  expect tab.texts(role(:timer)) == ["Flare!"]
+  wait(2s)
+  point_at(tab, Cell(-4, 0))
+  press_all(tab, "enter b")
+  expect_crew_in(tab, start)
+  expect tab.is_visible("Flare 1 of 6") and tab.is_visible("Next flare")
 }
 
 test "the cursor stops at the hull, and a number with no crew member does nothing" {

@@ -5,13 +5,11 @@ import widgets/dialog
 
 import ./game
 import ./rules/levels { levels }
-import ./rules/round { Outcome, Round }
+import ./rules/logbook { Logbook }
 import ./rules/shipyard { build_round, solved_example }
 import ./saved
 
 pub type Screen = welcome | flare | log
-
-pub data Entry { level_index: Size, round: Round, outcome: Outcome }
 
 pub var screen = Screen.welcome
 pub var number = 1
@@ -25,9 +23,18 @@ pub var level_index: Size = 0
 pub live level = levels[@level_index]
 pub live is_last_flare = @level_index == levels.size - 1
 
-pub var log: List<Entry> = []
-pub live total_score = @log.sum(entry => entry.outcome.score)
+pub var log = Logbook()
+pub live total_score = @log.total_score()
 pub var is_new_record = false
+
+// The flare that's being played is the one that the log is waiting for, and the one that's being
+// looked back at is just as it was logged.
+tested claim if @screen == :flare {
+  @level_index == @log.entries.size and game.has_countdown != @is_practice
+}
+
+tested claim if @screen == :log { game.round == @log.entries[@level_index].round }
+tested claim if @screen != :flare { game.phase == :results }
 
 fn voyage_number(text: Str) -> Int? {
   parsed = try text.to_int()
@@ -38,7 +45,7 @@ pub fn set_practice(is_on: Bool) { @is_practice = is_on }
 
 pub fn start(chosen: Int) {
   @number = chosen
-  @log = []
+  @log = Logbook()
   brief(0)
 }
 
@@ -53,7 +60,7 @@ pub fn start_random() { start(1 + Random.below(999_999)) }
 pub action leave() {
   skip if running
 
-  has_scores_to_lose = @screen == :flare and (not @log.is_empty() or game.phase == :results)
+  has_scores_to_lose = @screen == :flare and (not @log.entries.is_empty() or game.phase == :results)
   if has_scores_to_lose {
     detail = "Its scores will be lost."
     if not await dialog.confirm("Leave this voyage?", detail, accept: "Leave", decline: "Stay") {
@@ -72,9 +79,8 @@ fn brief(index: Size) {
 }
 
 pub fn go_on() {
-  if @screen != :flare or game.phase != :results { return }
-  @log.push(Entry { level_index: @level_index, round: game.round, outcome: game.outcome })
-  if @is_last_flare { finish() } else { brief(@level_index + 1) }
+  if @screen != :flare or not @log.record(@level_index, game.play) { return }
+  if @log.is_full() { finish() } else { brief(@level_index + 1) }
 }
 
 fn finish() {
@@ -85,5 +91,5 @@ fn finish() {
 
 pub fn review(index: Size) {
   @level_index = index
-  game.show(@log[index].round)
+  game.show(@log.entries[index].round)
 }

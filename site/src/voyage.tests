@@ -27,6 +27,9 @@ test "a whole voyage ends in a log of its six flares" {
     tab.click(if index < 5 { "Next flare" } else { "Finish the voyage" })
   }
 
+  // The log is closed now, even to the key that goes on from a flare's results.
+  tab.click("Hollow Promises")
+  tab.press_in(css("#deck"), "n")
   expect tab.texts(css("tbody tr > :last-child")) == ["90", "100", "0", "100", "100", "100"]
   expect tab.texts(css("h2, .total")) == ["Tank Spotter", "490 of 600"]
   expect tab.is_visible("Your best yet")

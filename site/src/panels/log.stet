@@ -32,7 +32,7 @@ pub view ShipsLog() {
 
 view Flares() {
   live lines =
-    voyage.log.map(entry => Line { level_index: entry.level_index, score: entry.outcome.score })
+    voyage.log.entries.map(entry => Line { level_index: entry.level_index, score: entry.score })
   live columns = [
     data_table.column("flare", "Look back at a flare", has_data: false),
     data_table.column("stars", "Stars", has_data: false),
