@@ -1,7 +1,9 @@
-import test_tabs { TestColor, wait }
+import test_tabs { BrowserTab, TestColor, wait }
 
-import ./helpers { brace, color_at, open_deck, open_page, point_at, water_color }
+import ./helpers { brace, color_at, open_deck, open_page, open_shutters, point_at, water_color }
+import ./lettering { Stencil, Ink, Sign, read_number }
 import ./rules/cell { Cell }
+import ./rules/round { Round }
 import ./rules/shipyard
 import ./rules/tank { Tank }
 import ./rules/vector { Vector }
@@ -11,6 +13,8 @@ with test_tabs
 const first = shipyard.build_round(1, 0)
 const best = first.outcome().best
 const mint = TestColor { r: 0x5d, g: 0xff, b: 0xb5, a: 255 }
+const black = Ink { r: 0x0a, g: 0x0e, b: 0x22, leeway: 130 }
+const white = Ink { r: 255, g: 255, b: 255, leeway: 130 }
 
 // Reads a dose back from a color, by how its red and green compare with the legend's six stops.
 fn dose_shown(color: TestColor) -> Int {
@@ -55,24 +59,122 @@ test "nothing gives the answer away during the warning" {
   }
 }
 
-test "the reveal paints the deck by its doses, and frames the best spots" {
-  set_time_limit(2m)
-  tab = open_deck()
-  brace(tab)
-  for cell in best { expect color_at(tab, left_edge(cell)) == mint }
+// The free cells that neither the crew nor the probe's rays cover, with the probe in this cell.
+fn cells_in_view(round: Round, probe: Cell) -> List<Cell> {
+  round.deck.free_cells().filter(cell => {
+    offset = cell.center().minus(probe.center())
+    is_on_a_ray = round.deck.beams.any(beam => {
+      offset.dot(beam.source) >= 0.0 and offset.dot(beam.source.across()).abs() < 0.56
+    })
+
+    not is_on_a_ray and not round.crew.has(cell)
+  })
+}
+
+// Checks the map and the frames against this round, and returns the doses that it read.
+fn expect_map(tab: BrowserTab, round: Round, cells: [Cell]) -> List<Int> {
+  best_spots = round.outcome().best
+  for cell in best_spots + cells {
+    expect (color_at(tab, left_edge(cell)) == mint) == best_spots.has(cell)
+  }
 
   // This looks just below each number. It skips a shadow's edge, where one pixel matters too much.
   var checked = List<Int>()
-  for cell in first.deck.free_cells().filter(cell => not first.crew.has(cell)) {
+  for cell in cells {
     spot = cell.center().plus(Vector(0.0, 0.25))
-    dose = first.deck.dose_at(spot)
+    dose = round.deck.dose_at(spot)
     around = [0.0, 90.0, 180.0, 270.0].map(bearing => spot.plus(Vector.toward(bearing).times(0.07)))
-    if around.any(near => (first.deck.dose_at(near) - dose).abs() > 30) { continue }
+    if around.any(near => (round.deck.dose_at(near) - dose).abs() > 30) { continue }
     expect (dose_shown(color_at(tab, spot)) - dose).abs() <= 20
     checked.push(dose)
   }
 
+  checked
+}
+
+test "the reveal paints the deck by its doses, and frames the best spots" {
+  set_time_limit(2m)
+  tab = open_deck()
+  brace(tab)
+  checked = expect_map(tab, first, first.deck.free_cells().filter(cell => not first.crew.has(cell)))
   expect checked.size >= 30 and checked.any(dose => dose < 200) and checked.any(dose => dose > 900)
+}
+
+fn dose_sign(round: Round, cell: Cell) -> Sign {
+  ink = if round.deck.dose(cell) > 600 { black } else { white }
+  Sign { center: cell.center(), height: 0.36, width: 0.68, ink }
+}
+
+// Sits out the first flare, and samples the last digits of its 70, 71, 72, 63, 64, 65, 76, 67, 78
+// and 79. If those were drawn wrong, the suns, the ranks and the other doses would be misread.
+fn learn_digits(tab: BrowserTab) -> List<Stencil> {
+  lettering.sharpen(tab)
+  brace(tab)
+  ["C2", "I4", "J3", "D3", "C3", "B3", "E5", "D2", "I5", "D5"].map(name => {
+    cell = first.deck.free_cells().first_where(cell => cell.name() == name) else panic("not free")
+    lettering.last_digit_stencil(tab, dose_sign(first, cell))
+  })
+}
+
+// Reads the doses in these cells, every best spot's rank and every sun's strength.
+fn expect_numbers(tab: BrowserTab, digits: [Stencil], round: Round, cells: [Cell]) {
+  for cell in cells {
+    written = read_number(tab, digits, dose_sign(round, cell))
+    nearest_unit = (F64(round.deck.dose(cell)) / 10.0).round().to_fixed(0)
+    expect "{cell.name()} {written}" == "{cell.name()} {nearest_unit}"
+  }
+
+  for index, cell in round.outcome().best {
+    corner = cell.center().plus(Vector(0.44, -0.44))
+    sign = Sign { center: corner, height: 0.32, width: 0.32, ink: black }
+    expect read_number(tab, digits, sign) == "{index + 1}"
+  }
+
+  for beam in round.deck.beams {
+    height = 0.44 + F64(beam.strength) * 0.0037
+    sign = Sign { center: beam.source.times(8.3), height, width: height * 1.44, ink: black }
+    expect read_number(tab, digits, sign) == "{beam.strength}"
+  }
+}
+
+test "every free cell has its dose written on it, and each best spot its rank" {
+  set_time_limit(5m)
+  tab = open_deck()
+  digits = learn_digits(tab)
+  cells = cells_in_view(first, Cell(4, -5))
+  expect cells.size == 71 - 2
+  expect_numbers(tab, digits, first, cells)
+}
+
+// Checks the whole map of a flare that was sat out, and five doses from the least to the most.
+fn expect_reveal(tab: BrowserTab, digits: [Stencil], level_index: Size) {
+  round = shipyard.build_round(1, level_index)
+  point_at(tab, round.crew[0])
+  wait(250ms)
+  cells = cells_in_view(round, round.crew[0]).sorted_by(cell => round.deck.dose(cell))
+  expect expect_map(tab, round, cells).size >= 10
+  expect_numbers(tab, digits, round, List.filled_by(5, step => cells[(cells.size - 1) * step / 4]))
+}
+
+test "each flare has its own map and numbers, and has them again when it's looked back at" {
+  set_time_limit(10m)
+  tab = open_deck()
+  digits = learn_digits(tab)
+  for index in 1..6 {
+    tab.click("Next flare")
+    open_shutters(tab)
+    brace(tab)
+    expect_reveal(tab, digits, index)
+  }
+
+  tab.click("Finish the voyage")
+  tab.click("Hollow Promises")
+  expect_reveal(tab, digits, 2)
+
+  // The second click comes while the first one's map is still being painted.
+  tab.click("Crossfire")
+  tab.click("First Light")
+  expect_reveal(tab, digits, 0)
 }
 
 test "each sun is drawn on the side that its beam comes from" {
