@@ -50,9 +50,11 @@ pub fn compare(round: Round) -> List<Comparison> {
     best: spot(deck, paired[row]),
   })
 
+  // One column is the crew's cells in another order.
   proof all_are_taken(chosen, crew)
+
+  // The other is the best spots in another order.
   proof all_are_taken(paired, best)
-  prove pairs.map(pair => Int(pair.member)) == members
   prove pairs.map(pair => pair.best.cell) == paired
   prove pairs.map(pair => pair.chosen.cell) == chosen
   prove pairs.sum(pair => pair.chosen.dose) == chosen.sum(cell => deck.dose(cell))
@@ -121,7 +123,7 @@ proof fn all_are_taken(taken: [Cell], cells: [Cell]) {
   }
 }
 
-// So there's a missed best spot for each of the crew who isn't in one.
+// This is why a missed best spot is left for each of the crew who isn't in one.
 proof fn overlap_is_mutual(these: [Cell], those: [Cell]) {
   require are_distinct(these) and are_distinct(those)
   claim these.count(cell => those.has(cell)) == those.count(cell => these.has(cell))

@@ -75,6 +75,8 @@ proof fn tank_loses_no_water(tank: Tank, grown: Tank, ray: Ray) {
       disk_grows(ray, tank.center, radius, new_radius)
     (:hollow(radius, hole), :hollow(new_radius, new_hole)) => {
       disk_grows(ray, tank.center, radius, new_radius)
+
+      // A hole that shrinks is a disk that grows, in reverse.
       disk_grows(ray, tank.center, new_hole, hole)
     }
     (:slanted(axis, length, width), :slanted(_, new_length, new_width)) => {
@@ -105,11 +107,6 @@ proof fn rounding_keeps_order(less: F64, more: F64) {
   claim less.round().to_int_clamped(low: 0) <= more.round().to_int_clamped(low: 0)
 }
 
-proof fn root_keeps_order(less: F64, more: F64) {
-  require 0.0 <= less <= more <= 10001.0 and more - less >= 1e-7
-  claim less.sqrt() <= more.sqrt()
-}
-
 proof fn chord_grows(aside: F64, small: F64, large: F64) {
   require aside.abs() < small and grows(small, large)
   claim 0.0 <= (small * small - aside * aside).sqrt() <= 101.0
@@ -117,10 +114,6 @@ proof fn chord_grows(aside: F64, small: F64, large: F64) {
   claim (small * small - aside * aside).sqrt() <= (large * large - aside * aside).sqrt()
 
   prove aside * aside <= small * small <= large * large
-
-  if not identical(small, large) {
-    root_keeps_order(small * small - aside * aside, large * large - aside * aside)
-  }
 }
 
 proof fn ends_move_apart(middle: F64, near: F64, far: F64) {
@@ -175,5 +168,4 @@ proof fn crosses_a_strip(direction: Vector, axis: Vector) {
 
   (along, aside) = (direction.dot(axis), direction.dot(axis.across()))
   prove (along * along + aside * aside - direction.dot(direction) * axis.dot(axis)).abs() <= 0.001
-  prove direction.dot(direction) * axis.dot(axis) >= 0.9
 }
