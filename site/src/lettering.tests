@@ -1,5 +1,5 @@
 // Reads numbers off the canvas. The font depends on the machine, so a test first makes a stencil of
-// each digit from the page.
+// each digit from the page. The grid was tuned on DejaVu Sans, and a thinner font may read as "?".
 import test_tabs { BrowserTab, css }
 
 import ./helpers { pixel_of }
