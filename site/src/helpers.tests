@@ -46,9 +46,9 @@ pub fn open_page(address: Str) -> BrowserTab {
   tab
 }
 
-pub fn open_briefing() -> BrowserTab {
-  tab = open_page("/?voyage=1")
-  tab.click("Play voyage 1")
+pub fn open_briefing(voyage: Int = 1) -> BrowserTab {
+  tab = open_page("/?voyage={voyage}")
+  tab.click("Play voyage {voyage}")
   tab
 }
 
@@ -57,9 +57,9 @@ pub fn open_shutters(tab: BrowserTab) {
   expect becomes_true(1s, () => not tab.is_disabled("Brace now"))
 }
 
-// The first deck of voyage 1, just as its warning begins.
-pub fn open_deck() -> BrowserTab {
-  tab = open_briefing()
+// The first deck of a voyage, just as its warning begins.
+pub fn open_deck(voyage: Int = 1) -> BrowserTab {
+  tab = open_briefing(voyage)
   open_shutters(tab)
   tab
 }

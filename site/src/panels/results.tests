@@ -28,3 +28,11 @@ test "a tenth of a unit too much isn't called perfect" {
   expect tab.texts(css(".figures dd")) == ["29.9", "29.8", "99"]
   expect tab.texts(css(".verdict")) == ["Barely a freckle."]
 }
+
+test "a tile that ties with a marked one costs nothing extra" {
+  // In voyage 42 the marked spots are F8 and H5, and I6 is just as safe as H5.
+  tab = open_deck(voyage: 42)
+  click_cell(tab, Cell(2, -1))
+  brace(tab)
+  expect tab.texts(css("tbody tr:nth-child(1) > *")) == ["Vega", "I6 21.2", "H5 21.2", "+0.0"]
+}
