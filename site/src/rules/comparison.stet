@@ -40,6 +40,15 @@ pub fn compare(round: Round) -> List<Comparison> {
   claim every pair in result { pair.best.dose <= pair.chosen.dose }
   claim every row in 1..result.size { result[row - 1].chosen.dose <= result[row].chosen.dose }
 
+  // Nobody is charged extra while a best spot with their own dose is set beside someone worse off.
+  claim every mine in result {
+    every theirs in result {
+      if mine.chosen.dose == theirs.best.dose and theirs.best.dose < theirs.chosen.dose {
+        mine.best.dose == mine.chosen.dose
+      }
+    }
+  }
+
   (deck, crew, best) = (round.deck, round.crew, round.outcome().best)
   members = safest_first(deck, crew)
   chosen = members.map(member => crew[member])
