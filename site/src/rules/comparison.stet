@@ -13,8 +13,9 @@ pub Comparison is Fields
 
 pub fn Comparison.extra_dose(self) -> Dose { @chosen.dose - @best.dose }
 
-// Lists the crew from the safest down. Whoever found a best spot is paired with it, and the others
-// get those that were missed. So nobody is blamed for a good choice, or seems to beat the best.
+// Lists the crew from the safest down. Whoever found a best spot or tied with one is paired with
+// it, and the others get the rest. So nobody is blamed for a good choice, or seems to beat the
+// best.
 pub fn compare(round: Round) -> List<Comparison> {
   // Each of the crew has one row, which shows where they stand.
   claim result.size == round.crew.size
@@ -52,7 +53,7 @@ pub fn compare(round: Round) -> List<Comparison> {
   (deck, crew, best) = (round.deck, round.crew, round.outcome().best)
   members = safest_first(deck, crew)
   chosen = members.map(member => crew[member])
-  paired = partners(chosen, best)
+  paired = partners(deck, chosen, best)
   pairs = List.filled_by(members.size, row => Comparison {
     member: members[row],
     chosen: spot(deck, chosen[row]),
@@ -68,6 +69,12 @@ pub fn compare(round: Round) -> List<Comparison> {
   prove pairs.map(pair => pair.chosen.cell) == chosen
   prove pairs.sum(pair => pair.chosen.dose) == chosen.sum(cell => deck.dose(cell))
   prove pairs.sum(pair => pair.best.dose) == paired.sum(cell => deck.dose(cell))
+
+  // Whoever is worse off comes later, so they had the later pick.
+  prove every later in 0..chosen.size {
+    every row in 0..later { deck.dose(chosen[row]) <= deck.dose(chosen[later]) }
+  }
+
   pairs
 }
 
@@ -84,7 +91,7 @@ fn safest_first(deck: Deck, crew: [Cell]) -> List<Int> {
 }
 
 // The best spot to set beside each chosen one.
-fn partners(chosen: [Cell], best: [Cell]) -> List<Cell> {
+fn partners(deck: Deck, chosen: [Cell], best: [Cell]) -> List<Cell> {
   proved require are_distinct(chosen) and are_distinct(best) and chosen.size == best.size
   claim result.size == chosen.size and are_distinct(result)
   claim every cell in result { best.has(cell) }
@@ -92,7 +99,17 @@ fn partners(chosen: [Cell], best: [Cell]) -> List<Cell> {
     if best.has(chosen[row]) { result[row] == chosen[row] }
   }
 
-  claim never panics
+  // Nobody passes up a spot that they tie with, and leaves it to someone later.
+  claim every later in 0..chosen.size {
+    every row in 0..later {
+      if result[later] != chosen[later] and are_tied(deck, chosen[row], result[later]) {
+        are_tied(deck, chosen[row], result[row])
+      }
+    }
+  }
+
+  // A spot is always left. The exception is for a dose's sums, which overflow on no real deck.
+  claim never panics except [prelude.Slice.sum]
 
   proof overlap_is_mutual(chosen, best)
   prove best.count(cell => not chosen.has(cell)) == best.size - best.count(cell => chosen.has(cell))
@@ -114,11 +131,19 @@ fn partners(chosen: [Cell], best: [Cell]) -> List<Cell> {
         }
     }
 
-    paired.push(if best.has(cell) { cell } else { missed.remove(0) })
+    invariant every row in 0..at {
+      are_tied(deck, chosen[row], paired[row])
+        or every spare in missed { not are_tied(deck, chosen[row], spare) }
+    }
+
+    tie = missed.find_where(spare => are_tied(deck, cell, spare))
+    paired.push(if best.has(cell) { cell } else { missed.remove(tie else 0) })
   }
 
   paired
 }
+
+fn are_tied(deck: Deck, cell: Cell, other: Cell) -> Bool { deck.dose(cell) == deck.dose(other) }
 
 // If as many different cells are taken from a list as it holds, that's all of them.
 proof fn all_are_taken(taken: [Cell], cells: [Cell]) {

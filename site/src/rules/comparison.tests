@@ -14,11 +14,11 @@ test "someone in the second best spot isn't blamed for missing the first" {
   expect compare(round).map(pair => (pair.member, pair.extra_dose())) == [(0, 0), (1, 1000 - 275)]
 }
 
-test "someone who ties with a best spot is paired with one that was missed" {
+test "if two tie with the same best spot, the second gets one that was missed" {
   var round = Round(cross_deck(), 3)
   for member, cell in [Cell(5, 0), Cell(-1, 0), Cell(3, 0)] { expect round.send(member, cell) }
   expect compare(round).map(pair => (pair.member, pair.best.cell, pair.extra_dose()))
-    == [(0, Cell(0, 0), 475 - 275), (1, Cell(-1, 0), 0), (2, Cell(1, 0), 0)]
+    == [(0, Cell(1, 0), 0), (1, Cell(-1, 0), 0), (2, Cell(0, 0), 475 - 275)]
 }
 
 test "the extra doses add up to the gap between the totals" (voyage: u16, picks: List<u8>) {
