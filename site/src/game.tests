@@ -54,3 +54,10 @@ test "a double click on the shutters' button moves nobody" {
   expect_crew_in(tab, first.crew)
   expect tab.is_visible("Where should Vega go?")
 }
+
+test "a slow device gets no extra time" {
+  tab = open_deck()
+  tab.set_frame_rate(1)
+  wait(11500ms)
+  expect tab.texts(role(:timer)) == ["Flare!"]
+}
