@@ -1,4 +1,4 @@
-import test_tabs { css, role, wait }
+import test_tabs { becomes_true, css, role, wait }
 
 import ./helpers { click_cell, color_at, expect_crew_in, open_briefing, open_deck, water_color }
 
@@ -60,4 +60,27 @@ test "a slow device gets no extra time" {
   tab.set_frame_rate(1)
   wait(11500ms)
   expect tab.texts(role(:timer)) == ["Flare!"]
+}
+
+test "at any frame rate, the warning lasts for ten seconds in view" {
+  (rate, time_hidden) = (each(1, 3, 7), each(0s, 2s, 1m))
+  frame = 1s / rate
+  tab = open_briefing()
+  tab.resize(390, 760)
+  tab.set_frame_rate(rate)
+  tab.click("Open the shutters")
+  expect becomes_true(3s, () => tab.is_enabled("Brace now"))
+  wait(4s)
+  if time_hidden > 0s {
+    tab.hide()
+    wait(time_hidden)
+    tab.show()
+  }
+
+  wait(5800ms)
+  expect tab.count(css(".roster button:enabled")) == 2
+
+  // The end shows at the next frame, and hiding may pause the clock for a frame on either side.
+  wait(200ms + frame * if time_hidden > 0s { 3 } else { 1 })
+  expect tab.count(css(".roster button:enabled")) == 0
 }
