@@ -39,7 +39,7 @@ pub fn expect_crew_in(tab: BrowserTab, cells: [Cell]) {
   }
 }
 
-// Four frames a second is the fewest at which the game's clock keeps time.
+// Fewer frames make the tests quicker.
 pub fn open_page(address: Str) -> BrowserTab {
   tab = open_tab(address)
   tab.set_frame_rate(4)

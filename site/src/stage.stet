@@ -9,14 +9,14 @@ import ./rules/cell { Cell }
 import ./rules/vector { Vector }
 import ./scene
 
-// A hidden tab gets no frames. Counting at most this much of a gap pauses the game meanwhile.
-const longest_frame_ms = 250.0
-
 // A fingertip is wider than a tile on a phone, so it takes a free one within this many meters.
 const finger_reach = 1.0
 
 // The pointer that's down on the deck. Any other fingers are ignored until it lifts.
 var held_pointer: Int? = none
+
+// The time of the latest frame, in milliseconds, unless the tab has been hidden since.
+var last_frame: F64? = none
 
 pub view Stage() {
   <canvas
@@ -73,13 +73,20 @@ fn free_cell_near(point: Vector) -> Cell? {
   if nearest.center().minus(point).length() <= finger_reach { nearest } else { none }
 }
 
+// A hidden tab gets no frames. Leaving out that gap, and no other, pauses the game meanwhile.
+task pause_while_hidden {
+  loop {
+    await Window.wait_for(["visibilitychange"])
+    @last_frame = none
+  }
+}
+
 fn animate(canvas: HTMLCanvasElement) {
   pen = canvas.get_context("2d") else return
-  var last_frame = await Window.next_frame()
   loop {
     now = await Window.next_frame()
-    game.advance(min(now - last_frame, longest_frame_ms) / 1000.0)
-    last_frame = now
+    if @last_frame is some(before) { game.advance((now - before) / 1000.0) }
+    @last_frame = now
     is_still = Window.matches_media("(prefers-reduced-motion: reduce)")
     scene.draw(pen, if is_still { 0.0 } else { now / 1000.0 })
   }
