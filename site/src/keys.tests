@@ -1,6 +1,6 @@
 import test_tabs { BrowserTab, css, role, wait }
 
-import ./helpers { expect_crew_in, open_briefing, open_deck, open_page, point_at }
+import ./helpers { brace, expect_crew_in, open_briefing, open_deck, open_page, point_at }
 import ./rules/cell { Cell }
 
 with test_tabs
@@ -67,4 +67,15 @@ test "the first screen's deck can be probed, but not played" {
   expect tab.texts(css(".probe h3")) != ["Dose in G8"]
   expect tab.attribute(css("#deck"), "aria-label") == before
   expect tab.is_visible("Play today's voyage")
+}
+
+test "the probe isn't stuck on a tile that's alone in its row and column" {
+  tab = open_deck(voyage: 1511)
+  brace(tab)
+  point_at(tab, Cell(6, -2))
+  expect tab.texts(css(".probe h3")) == ["Dose in M5"]
+  press_all(tab, "up down left")
+  expect tab.texts(css(".probe h3")) == ["Dose in L4"]
+  press_all(tab, "right")
+  expect tab.texts(css(".probe h3")) == ["Dose in M5"]
 }
