@@ -1,6 +1,7 @@
 // The state of the flare that's on the screen, and every way that it changes.
 import ./cast { character }
 import ./rules/cell { Cell }
+import ./rules/arrows { Arrow, jump_among, step_on_floor }
 import ./rules/play { Play, warning_seconds }
 import ./rules/round { Round }
 import ./rules/score { stars }
@@ -94,16 +95,12 @@ pub fn point_at(cell: Cell) {
   }
 }
 
-// Moves the cursor by one cell. After a flare, it jumps over any that aren't free.
-pub fn step_cursor(columns: Int, rows: Int) {
-  var cell = @cursor else Cell(0, 0)
-  loop {
-    cell = Cell(cell.column + columns, cell.row + rows)
-    if not cell.is_floor() { return }
-    if @phase != :results or @deck.is_free(cell) { break }
+pub fn step_cursor(arrow: Arrow) {
+  from = @cursor else Cell(0, 0)
+  @cursor = match @phase {
+    :results => jump_among(@free_cells, from, arrow)
+    else => step_on_floor(from, arrow)
   }
-
-  @cursor = cell
 }
 
 pub fn select(member: Size) {

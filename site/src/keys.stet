@@ -3,16 +3,17 @@ import widgets/shortcuts { Command }
 
 import ./cast { character }
 import ./game
+import ./rules/arrows { Arrow }
 import ./voyage
 
-pub type Order = step(columns: Int, rows: Int) | select(member: Size) | send | brace | go_on
+pub type Order = step(Arrow) | select(member: Size) | send | brace | go_on
 
 // As a constant, this would stop app.stet's claims from being proved.
 live standing_commands: List<Command<Order>> = [
-  Command { id: :step(-1, 0), label: "Point left", keys: "left" },
-  Command { id: :step(1, 0), label: "Point right", keys: "right" },
-  Command { id: :step(0, -1), label: "Point up", keys: "up" },
-  Command { id: :step(0, 1), label: "Point down", keys: "down" },
+  Command { id: :step(:left), label: "Point left", keys: "left" },
+  Command { id: :step(:right), label: "Point right", keys: "right" },
+  Command { id: :step(:up), label: "Point up", keys: "up" },
+  Command { id: :step(:down), label: "Point down", keys: "down" },
   Command { id: :send, label: "Hide here", keys: "enter" },
   Command { id: :brace, label: "Brace early", keys: "b" },
   Command { id: :go_on, label: "Next flare", keys: "n" },
@@ -31,7 +32,7 @@ pub fn press(event: KeyEvent) {
   if event.key == " " and game.is_alarm_on { event.prevent_default() }
   order = @listener.press(event, @commands) else return
   match order {
-    :step(columns, rows) => game.step_cursor(columns, rows)
+    :step(arrow) => game.step_cursor(arrow)
     :select(member) => game.select(member)
     :send => if not event.repeat and game.cursor is some(cell) { game.send_selected(cell) }
     :brace => game.end_warning()
