@@ -9,18 +9,19 @@ pub table Arrow | columns: Int | rows: Int {
 }
 
 // During the warning, it goes one cell at a time.
-pub fn step_on_floor(from: Cell, arrow: Arrow) -> Cell { neighbor(from, arrow) else from }
-
-// After a flare, it jumps over any cells that aren't free.
-pub fn jump_among(free: [Cell], from: Cell, arrow: Arrow) -> Cell {
-  var cell = from
-  loop {
-    cell = neighbor(cell, arrow) else return from
-    if free.has(cell) { return cell }
-  }
+pub fn step_on_floor(from: Cell, arrow: Arrow) -> Cell {
+  next = Cell(from.column + arrow.columns, from.row + arrow.rows)
+  if next.is_floor() { next } else { from }
 }
 
-fn neighbor(cell: Cell, arrow: Arrow) -> Cell? {
-  next = Cell(cell.column + arrow.columns, cell.row + arrow.rows)
-  if next.is_floor() { next } else { none }
+// After a flare, it jumps over any cells that aren't free. `free` is in reading order, which left
+// and right follow from row to row, since a cell may be alone in both its row and its column.
+pub fn jump_among(free: [Cell], from: Cell, arrow: Arrow) -> Cell {
+  place = (from.row, from.column)
+  match arrow {
+    :left => free.last_where(cell => (cell.row, cell.column) < place) else from
+    :right => free.first_where(cell => (cell.row, cell.column) > place) else from
+    :up => free.last_where(cell => cell.column == from.column and cell.row < from.row) else from
+    :down => free.first_where(cell => cell.column == from.column and cell.row > from.row) else from
+  }
 }
