@@ -79,3 +79,19 @@ test "the probe isn't stuck on a tile that's alone in its row and column" {
   press_all(tab, "right")
   expect tab.texts(css(".probe h3")) == ["Dose in M5"]
 }
+
+test "the keys still work after the alarm is muted" {
+  tab = open_deck()
+  tab.click("Mute")
+  press_all(tab, "right enter")
+  expect tab.texts(css(".notice")) == ["Vega runs to H7."]
+  expect tab.attribute("Mute", "aria-pressed") == "true"
+}
+
+test "N still goes on if time ran out while a button had the focus" {
+  tab = open_deck()
+  tab.focus("Brace now")
+  wait(13s)
+  tab.press("n")
+  expect tab.texts(css("hgroup p")) == ["Flare 2 of 6"]
+}
