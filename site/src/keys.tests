@@ -88,6 +88,19 @@ test "the keys still work after the alarm is muted" {
   expect tab.attribute("Mute", "aria-pressed") == "true"
 }
 
+test "no click beside the deck takes the keys away during the warning" {
+  tab = open_deck()
+  for box in tab.bounding_boxes(css(".panel :is(h1, h2, p, button:not(.go))")) {
+    tab.point_at(css("main"), box.x + box.width / 2.0, box.y + box.height / 2.0)
+    for (key, name) in [("1", "Vega"), ("2", "Bolt")] {
+      tab.pointer_down()
+      tab.pointer_up()
+      tab.press(key)
+      expect tab.texts(css(".notice")) == ["Where should {name} go?"]
+    }
+  }
+}
+
 test "N still goes on if time ran out while a button had the focus" {
   tab = open_deck()
   tab.focus("Brace now")
