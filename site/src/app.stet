@@ -16,6 +16,7 @@ import ./rules/shipyard
 import ./saved
 import ./stage { Stage }
 import ./voyage
+import ./keys
 
 // No handler can go round the clock to move someone. The first screen's example is never played.
 claim never uses Round.send except [Play.send, shipyard.solved_example]
@@ -28,7 +29,7 @@ claim before voyage.brief(_) { Logbook.new called or Logbook.record returned tru
 claim before saved.record_total(_) { Logbook.is_full returned true }
 
 view Page() {
-  <main class="game dark">
+  <main class="game dark" on.keydown={keys.press(event)}>
     <div class="stage">
       <Stage/>
       if game.phase == :briefing { <AlarmButton/> }

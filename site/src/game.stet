@@ -65,6 +65,9 @@ fn announce_phase() {
     :strike => {
       @notice = "Hold on tight!"
       sound.play(:flare)
+
+      // The button that has the focus may be about to go.
+      Window.focus("deck")
     }
     :results => {
       point_at_worst_off()
@@ -81,9 +84,7 @@ pub fn open_shutters() {
 }
 
 pub fn end_warning() {
-  if not @play.brace() { return }
-  announce_phase()
-  Window.focus("deck")
+  if @play.brace() { announce_phase() }
 }
 
 // After a flare, the cursor stays on the last free cell, so that its sums can be read at leisure.

@@ -1,4 +1,6 @@
-// Playing by keyboard. These keys work while the deck has the focus.
+// Playing by keyboard. These keys work while the deck has the focus. During an alarm they work
+// wherever it is, since there's no time to tab back.
+import page
 import widgets/shortcuts { Command }
 
 import ./cast { character }
@@ -28,9 +30,13 @@ fn select_command(member: Size) -> Command<Order> {
 }
 
 pub fn press(event: KeyEvent) {
+  if not game.is_alarm_on and not page.exists("#deck:focus") { return }
+  if event.key is "Enter" | " " and page.exists("button:focus") { return }
+
   // Space would scroll the deck out of sight in the middle of a countdown.
   if event.key == " " and game.is_alarm_on { event.prevent_default() }
   order = @listener.press(event, @commands) else return
+  if game.is_alarm_on { Window.focus("deck") }
   match order {
     :step(arrow) => game.step_cursor(arrow)
     :select(member) => game.select(member)

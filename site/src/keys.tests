@@ -101,6 +101,16 @@ test "no click beside the deck takes the keys away during the warning" {
   }
 }
 
+test "during the warning, Enter presses the button that has the focus, or else hides someone" {
+  tab = open_deck()
+  tab.press("right")
+  tab.press_in("Mute", "enter")
+  expect tab.attribute("Mute", "aria-pressed") == "true"
+  tab.click(role(:timer))
+  tab.press("enter")
+  expect tab.texts(css(".notice")) == ["Vega runs to H7."]
+}
+
 test "N still goes on if time ran out while a button had the focus" {
   tab = open_deck()
   tab.focus("Brace now")

@@ -3,7 +3,6 @@ import browser
 
 import ./cast { character }
 import ./game
-import ./keys
 import ./paint/shapes { view_width }
 import ./rules/cell { Cell }
 import ./rules/vector { Vector }
@@ -25,7 +24,6 @@ pub view Stage() {
     role="application"
     tabindex="0"
     aria-label={describe(game.round.crew)}
-    on.keydown={keys.press(event)}
     on.pointerdown={press(event)}
     on.pointermove={follow(event)}
     on.pointerup={release(event)}
