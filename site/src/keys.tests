@@ -118,3 +118,9 @@ test "N still goes on if time ran out while a button had the focus" {
   tab.press("n")
   expect tab.texts(css("hgroup p")) == ["Flare 2 of 6"]
 }
+
+test "once the flare strikes, a number doesn't ask where someone should go" {
+  tab = open_deck()
+  press_all(tab, "b 2")
+  expect tab.texts(css(".notice")) == ["Hold on tight!"]
+}
