@@ -124,3 +124,13 @@ test "once the flare strikes, a number doesn't ask where someone should go" {
   press_all(tab, "b 2")
   expect tab.texts(css(".notice")) == ["Hold on tight!"]
 }
+
+test "no key changes what the panel says during the strike" {
+  tab = open_deck()
+  tab.press("b")
+  before = tab.screen()
+  for key in "left right up down enter b n 1 2 3 4 5".words() {
+    tab.press(key)
+    expect tab.screen() == before
+  }
+}
