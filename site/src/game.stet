@@ -105,6 +105,7 @@ pub fn step_cursor(arrow: Arrow) {
 }
 
 pub fn select(member: Size) {
+  if @phase is not :opening | :warning { return }
   @selected = member
   @notice = "Where should {character(member).label} go?"
 }
