@@ -154,6 +154,29 @@ test "leaving a voyage part way asks first" {
   expect tab.is_visible("Flare 1 of 6")
 }
 
+test "a reload asks first, but only if there are scores to lose" {
+  tab = open_deck()
+  tab.reload()
+  expect tab.browser_messages().is_empty()
+
+  // These stop at the results, the next briefing, the next warning and the first screen.
+  routes: List<(List<Text>, Size)> = [
+    ([], 1),
+    (["Next flare"], 1),
+    (["Next flare", "Open the shutters"], 1),
+    (["Back to the start", "Leave"], 0),
+  ]
+
+  (clicks, questions) = routes[each(0..routes.size)]
+  tab.set_frame_rate(4)
+  tab.click("Play voyage 1")
+  open_shutters(tab)
+  brace(tab)
+  for label in clicks { tab.click(label) }
+  tab.reload()
+  expect tab.browser_messages() == List.filled(questions, Text("Leave site?"))
+}
+
 test "in practice, the flare waits until the crew brace" {
   tab = open_page("/")
   tab.click("Practice with no countdown")
