@@ -27,6 +27,9 @@ pub var log = Logbook()
 pub live total_score = @log.total_score()
 pub var is_new_record = false
 
+live has_scores_to_lose =
+  @screen == :flare and (not @log.entries.is_empty() or game.phase == :results)
+
 // The flare that's being played is the one that the log is waiting for, and the one that's being
 // looked back at is just as it was logged.
 tested claim if @screen == :flare {
@@ -60,8 +63,7 @@ pub fn start_random() { start(1 + Random.below(999_999)) }
 pub action leave() {
   skip if running
 
-  has_scores_to_lose = @screen == :flare and (not @log.entries.is_empty() or game.phase == :results)
-  if has_scores_to_lose {
+  if @has_scores_to_lose {
     detail = "Its scores will be lost."
     if not await dialog.confirm("Leave this voyage?", detail, accept: "Leave", decline: "Stay") {
       return
@@ -70,6 +72,12 @@ pub action leave() {
 
   @screen = :welcome
   game.show(solved_example())
+}
+
+task ask_before_unloading {
+  run while @has_scores_to_lose
+
+  await router.ask_before_leaving("Leave this voyage? Its scores will be lost.")
 }
 
 fn brief(index: Size) {
