@@ -88,6 +88,7 @@ test "a better record that another tab sets meanwhile is kept" {
   play_for_a_hundred(tab)
   tab.store(:local, "safest-spot", `{"best_total":550}`, is_heard: false)
   tab.click("Finish the voyage")
+  expect not tab.is_visible("Your best yet")
   tab.reload()
   expect tab.is_visible("Your best voyage: 550 of 600")
 }
