@@ -81,16 +81,17 @@ test "a practice voyage sets no record, and its challenge says what it was" {
   )
 }
 
-test "a better record that another tab sets meanwhile is kept" {
-  set_time_limit(5m)
+test "a total is a record only if it beats the one that another tab sets meanwhile" {
+  set_time_limit(10m)
+  other = each(99, 100, 550)
   tab = open_briefing()
   tab.resize(390, 760)
   play_for_a_hundred(tab)
-  tab.store(:local, "safest-spot", `{"best_total":550}`, is_heard: false)
+  tab.store(:local, "safest-spot", "\{\"best_total\":{other}}", is_heard: false)
   tab.click("Finish the voyage")
-  expect not tab.is_visible("Your best yet")
+  expect tab.is_visible("Your best yet") == (other < 100)
   tab.reload()
-  expect tab.is_visible("Your best voyage: 550 of 600")
+  expect tab.is_visible("Your best voyage: {max(other, 100)} of 600")
 }
 
 // Sits out a voyage. For each flare, this gives the crew's dose, the best dose and the best spots.
