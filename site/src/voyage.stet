@@ -93,8 +93,7 @@ pub fn go_on() {
 
 fn finish() {
   @screen = :log
-  @is_new_record = not @is_practice and @total_score > saved.best_total
-  if @is_new_record { saved.record_total(u16(@total_score)) }
+  @is_new_record = not @is_practice and saved.record_total(u16(@total_score))
 }
 
 pub fn review(index: Size) {
