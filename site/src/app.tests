@@ -22,3 +22,10 @@ test "clicking and typing at random breaks nothing" {
   tab.resize(390, 760)
   tab.run_random_steps(40)
 }
+
+test "a short, narrow window cuts off none of the results" {
+  tab = open_deck()
+  brace(tab)
+  tab.resize(568, 320)
+  expect not tab.overflows_horizontally(css("html, .panel, .ledger"))
+}
