@@ -29,3 +29,20 @@ test "a short, narrow window cuts off none of the results" {
   tab.resize(568, 320)
   expect not tab.overflows_horizontally(css("html, .panel, .ledger"))
 }
+
+test "the results fit a window of any shape that's at least 320 pixels wide" {
+  set_time_limit(2m)
+  tab = open_deck()
+  brace(tab)
+  var too_tight = List<Text>()
+  for width in [320, 480, 576, 577, 900] {
+    for height in [200, 320, 480, 900] {
+      tab.resize(width, height)
+      if tab.overflows_horizontally(css("html, .panel, .ledger")) {
+        too_tight.push("{width} by {height}")
+      }
+    }
+  }
+
+  expect too_tight == []
+}
