@@ -238,16 +238,21 @@ dialog { border: 1px solid var(--edge); background: #181f40 }
 
 @media (max-aspect-ratio: 1), (max-width: 36rem) {
   .game {
-    grid-template-columns: minmax(0, 66svh);
+    grid-template-columns: minmax(0, max(66svh, 24rem));
     gap: 0.25rem;
     align-content: start;
     padding: 0.25rem 0 1rem;
   }
 
-  .stage { position: relative; inset: auto }
+  .stage { position: relative; inset: auto; width: min(100%, 66svh); justify-self: center }
   .panel { position: relative; margin-inline: 0.5rem; padding: 0.75rem 1rem 1rem }
 
   /* The count moves up beside the title, so that all of the controls fit under the deck. */
   .countdown { position: absolute; top: 3rem; right: 1.25rem; font-size: 2.25rem }
   .panel:has(.countdown) h2 { font-size: 1.05rem }
+}
+
+/* On the narrowest phones, the table's figures need the room. */
+@media (max-width: 22rem) {
+  .ledger .portrait { display: none }
 }
