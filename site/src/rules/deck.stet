@@ -28,6 +28,15 @@ pub fn Deck.dose(self, cell: Cell) -> Dose { @dose_at(cell.center()) }
 pub fn Deck.total_dose(self, cells: [Cell]) -> Dose { cells.sum(cell => @dose(cell)) }
 
 pub fn Deck.is_free(self, cell: Cell) -> Bool {
+  // Nobody is let off the floor or into water, and no floor that's well clear of it is refused.
+  claim if result {
+    cell.is_floor() and every tank in @tanks { tank.clearance(cell.center()) > 0.4 }
+  }
+
+  claim if cell.is_floor() and every tank in @tanks { tank.clearance(cell.center()) >= 0.45 } {
+    result
+  }
+
   cell.is_floor() and @tanks.all(tank => tank.clearance(cell.center()) >= elbow_room)
 }
 

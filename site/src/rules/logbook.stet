@@ -10,6 +10,7 @@ pub type Logbook { pub readonly entries: List<Entry> }
   // The flares are logged in order, and none is skipped or logged twice.
   claim @entries.size <= levels.size
   claim every at in 0..@entries.size { @entries[at].level_index == at }
+  claim every entry in @entries { entry.score == entry.round.outcome().score }
 
 pub fn Logbook.new() -> Logbook {
   claim result.entries.is_empty()
@@ -42,6 +43,7 @@ pub fn Logbook.is_full(self) -> Bool {
 
 pub fn Logbook.total_score(self) -> Int {
   claim 0 <= result <= top_total
+  claim result == @entries.sum(entry => entry.round.outcome().score)
 
   @entries.sum(entry => entry.score)
 }

@@ -88,6 +88,10 @@ pub fn Play.advance(edit self, seconds: F64) -> Bool {
   claim if old @phase == :warning { result == (@has_countdown and not (elapsed < 10.0)) }
   claim if old @phase is :briefing | :results { not result }
 
+  // The deck can't be studied for long before the countdown, and the results always come.
+  claim if old @phase == :opening and elapsed >= 0.5 { result }
+  claim if old @phase == :strike and elapsed >= 2.0 { result }
+
   @seconds_in_phase += seconds
   (length, next) = timing(@phase, @has_countdown) else return false
   if @seconds_in_phase < length { return false }
