@@ -18,3 +18,11 @@ test "the table follows the curve at every depth" {
     expect F64(dose_through(100, water)).is_near(exact, 0.51)
   }
 }
+
+test "another meter halves a beam of any strength at any depth, give or take its rounding" {
+  for strength in 1..=100 {
+    for water in 0..=deepest {
+      expect (2 * dose_through(strength, water + 100) - dose_through(strength, water)).abs() <= 1
+    }
+  }
+}
