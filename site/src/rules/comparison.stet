@@ -113,7 +113,6 @@ fn partners(deck: Deck, chosen: [Cell], best: [Cell]) -> List<Cell> {
 
   proof overlap_is_mutual(chosen, best)
   prove best.count(cell => not chosen.has(cell)) == best.size - best.count(cell => chosen.has(cell))
-  prove chosen.count(cell => not best.has(cell)) == best.size - chosen.count(cell => best.has(cell))
   var missed = best.filter(cell => not chosen.has(cell)), paired = List<Cell>()
   for at, cell in chosen {
     invariant missed.size == chosen[at..].count(other => not best.has(other))

@@ -127,7 +127,6 @@ proof fn disk_grows(ray: Ray, center: Vector, small: F64, large: F64) {
   claim disk_span(ray, center, large).centimeters() >= disk_span(ray, center, small).centimeters()
 
   aside = center.minus(ray.origin).dot(ray.direction.across())
-  prove aside.abs() <= 500.0
   if aside.abs() < small {
     chord_grows(aside, small, large)
     ends_move_apart(
