@@ -3,6 +3,7 @@ import widgets/dialog
 import widgets/toasts
 
 import ./game
+import ./keys
 import ./panels/briefing { AlarmButton, Briefing }
 import ./panels/log { ShipsLog }
 import ./panels/results { Results }
@@ -16,7 +17,6 @@ import ./rules/shipyard
 import ./saved
 import ./stage { Stage }
 import ./voyage
-import ./keys
 
 // No handler can go round the clock to move someone. The first screen's example is never played.
 claim never uses Round.send except [Play.send, shipyard.solved_example]

@@ -1,7 +1,7 @@
 // The state of the flare that's on the screen, and every way that it changes.
 import ./cast { character }
-import ./rules/cell { Cell }
 import ./rules/arrows { Arrow, jump_among, step_on_floor }
+import ./rules/cell { Cell }
 import ./rules/play { Play, warning_seconds }
 import ./rules/round { Round }
 import ./rules/score { stars }

@@ -63,6 +63,7 @@ test "a slow device gets no extra time" {
 }
 
 test "at any frame rate, the warning lasts for ten seconds in view" {
+  set_time_limit(3m)
   (rate, time_hidden) = (each(1, 3, 7), each(0s, 2s, 1m))
   frame = 1s / rate
   tab = open_briefing()

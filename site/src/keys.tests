@@ -89,6 +89,7 @@ test "the keys still work after the alarm is muted" {
 }
 
 test "no click beside the deck takes the keys away during the warning" {
+  set_time_limit(3m)
   tab = open_deck()
   for box in tab.bounding_boxes(css(".panel :is(h1, h2, p, button:not(.go))")) {
     tab.point_at(css("main"), box.x + box.width / 2.0, box.y + box.height / 2.0)

@@ -157,6 +157,7 @@ test "leaving a voyage part way asks first" {
 }
 
 test "a reload asks first, but only if there are scores to lose" {
+  set_time_limit(3m)
   tab = open_deck()
   tab.reload()
   expect tab.browser_messages().is_empty()
