@@ -42,6 +42,16 @@ pub fn Round.send(edit self, member: Size, cell: Cell) -> Bool {
   true
 }
 
+// The same round with the whole crew in these cells, if they could be there.
+pub fn Round.with_crew_in(self, cells: [Cell]) -> Round? {
+  if cells.size != @crew.size { return none }
+  for at, cell in cells {
+    if not @deck.is_free(cell) or cells[..at].has(cell) { return none }
+  }
+
+  Round { ..self, crew: cells }
+}
+
 // How the crew's spots compare with the best ones.
 pub data Outcome { best: List<Cell>, best_dose: Dose, crew_dose: Dose, score: Score }
 

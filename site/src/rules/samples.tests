@@ -1,3 +1,4 @@
+import ./cell { Cell, floor_cells }
 import ./deck { Beam, Deck }
 import ./tank { Tank }
 import ./vector { Vector }
@@ -17,3 +18,14 @@ pub fn cross_deck() -> Deck {
     ],
   }
 }
+
+// The cells with these names, as in "H8 L6".
+pub fn cells(names: Str) -> List<Cell> {
+  names.split(' ').list().map(name => {
+    floor_cells().first_where(cell => cell.name() == name) else panic("no such cell")
+  })
+}
+
+// The owner's spots on voyage 4242, which score 534.
+pub const my_spots: List<List<Cell>> =
+  ["H8 L6", "G5 K7 J4", "F7 F5 E9", "F7 H6 H11", "F5 H4 G4 J11", "H13 H8 G6 E3 D4"].map(cells)

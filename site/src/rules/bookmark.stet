@@ -1,0 +1,74 @@
+// What's kept of a voyage, and how it's continued. The decks follow from the voyage's number and
+// the scores from the spots, so neither is kept.
+import json { Json }
+
+import ./cell { Cell }
+import ./levels { levels }
+import ./logbook { Logbook }
+import ./play { Phase, Play }
+import ./round { Round }
+import ./shipyard { build_round }
+
+// One go at a voyage's decks.
+pub data Attempt { number: Int, is_practice: Bool, is_record: Bool = false }
+
+// What comes after the flares that have been logged.
+pub type Stage = briefing | hiding(crew: List<Cell>) | struck(crew: List<Cell>) | finished
+
+// This is read from storage, so it may hold anything until `restore` has accepted it.
+pub data Bookmark { attempt: Attempt, logged: List<List<Cell>>, stage: Stage }
+pub Bookmark is Json { is_saved = true }
+
+// `phase` and `crew` are those of the flare that the log is waiting for, unless it's full.
+pub fn Bookmark.new(attempt: Attempt, log: Logbook, phase: Phase, crew: [Cell]) -> Bookmark {
+  stage: Stage = match phase {
+    _ if log.is_full() => :finished
+    :briefing => :briefing
+    :opening | :warning => :hiding(crew)
+    :strike | :results => :struck(crew)
+  }
+
+  Bookmark { attempt, logged: log.entries.map(entry => entry.round.crew), stage }
+}
+
+// A timed flare doesn't wait for a player who has left.
+pub fn Bookmark.after_leaving(self) -> Bookmark {
+  match @stage {
+    :hiding(crew) if not @attempt.is_practice => Bookmark { ..self, stage: :struck(crew) }
+    else => self
+  }
+}
+
+// `play` is the flare that the log is waiting for, or the last one if the log is full.
+pub data Restored { log: Logbook, play: Play }
+
+// The voyage as it continues. This is none if no play could have produced the bookmark.
+pub fn Bookmark.restore(self) -> Restored? {
+  if @attempt.number < 1 { return none }
+  log = try restore_log(@attempt.number, @logged)
+  if log.is_full() != (@stage is :finished) { return none }
+
+  (number, due, is_timed) = (@attempt.number, @logged.size, not @attempt.is_practice)
+  play = match @after_leaving().stage {
+    :briefing => Play(build_round(number, due), is_timed)
+    :hiding(crew) => Play.in_practice(try placed_round(number, due, crew))
+    :struck(crew) => Play.finished(try placed_round(number, due, crew), has_countdown: is_timed)
+    :finished => Play.finished(log.entries[due - 1].round, has_countdown: is_timed)
+  }
+
+  Restored { log, play }
+}
+
+fn restore_log(number: Int, logged: [List<Cell>]) -> Logbook? {
+  if logged.size > levels.size { return none }
+  var log = Logbook()
+  for index, crew in logged {
+    _ = log.record(index, Play.finished(try placed_round(number, index, crew)))
+  }
+
+  log
+}
+
+fn placed_round(number: Int, level_index: Size, crew: [Cell]) -> Round? {
+  build_round(number, level_index).with_crew_in(crew)
+}
