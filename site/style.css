@@ -218,8 +218,11 @@ button.go:active:enabled { translate: 0 3px; box-shadow: 0 1px 0 #b3770a }
 
 .lead b { color: var(--sun) }
 
+.panel > button { white-space: normal }
+
 .panel > button:not(.go) {
-  height: 2.5rem;
+  height: auto;
+  min-height: 2.5rem;
   border: 1px solid #56628f;
   border-radius: 2rem;
   background: #2a3460;

@@ -9,6 +9,7 @@ import ./panels/log { ShipsLog }
 import ./panels/results { Results }
 import ./panels/warning { Warning }
 import ./panels/welcome { Welcome }
+import ./rules/bookmark { Bookmark }
 import ./rules/levels { levels }
 import ./rules/logbook { Logbook }
 import ./rules/play { Play }
@@ -21,8 +22,9 @@ import ./voyage
 // No handler can go round the clock to move someone. The first screen's example is never played.
 claim never uses Round.send except [Play.send, shipyard.solved_example]
 
-// A new warning comes only with a new voyage, or once the last flare has been logged.
-claim never uses Play.new except [voyage.brief]
+// A new warning comes only with a new voyage, once the last flare has been logged, or from a
+// bookmark.
+claim never uses Play.new except [voyage.brief, Bookmark.restore]
 claim before voyage.brief(_) { Logbook.new called or Logbook.record returned true }
 
 // A record is saved only for a whole voyage.
@@ -51,12 +53,7 @@ view Masthead() {
   <header class="masthead" class.large={voyage.screen == :welcome}>
     <h1>"Safest Spot on the Ship"</h1>
     if voyage.screen != :welcome {
-      <button
-        class="ghost icon"
-        aria-label="Back to the start"
-        disabled={game.is_alarm_on}
-        on.click={voyage.leave()}
-      >
+      <button class="ghost icon" aria-label="Back to the start" on.click={voyage.leave()}>
         <Icon name={icons.house}/>
       </button>
     }

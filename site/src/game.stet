@@ -46,6 +46,15 @@ pub fn show(finished: Round) {
   point_at_worst_off()
 }
 
+// Takes up a round that was left. Whoever is still in their cell of `start` is asked for first.
+pub fn resume(left: Play, start: [Cell]) {
+  load(left)
+  @waiting.retain(member => left.round.crew[member] == start[member])
+  select(@waiting.first() else (start.size - 1))
+  if @phase == :results { point_at_worst_off() } else { @cursor = Cell(0, 0) }
+  if @phase != :briefing { show_deck() }
+}
+
 fn load(next: Play) {
   @play = next
   @figures = next.round.crew.map(cell => cell.center())
@@ -79,6 +88,10 @@ fn announce_phase() {
 pub fn open_shutters() {
   if not @play.open_shutters() { return }
   announce_phase()
+  show_deck()
+}
+
+fn show_deck() {
   Window.focus("deck")
   Window.scroll_into_view("deck")
 }

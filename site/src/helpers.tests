@@ -1,6 +1,7 @@
 import test_tabs { BrowserTab, TestColor, becomes_true, css, open_tab, wait }
 
 import ./rules/cell { Cell }
+import ./rules/samples { my_spots }
 import ./rules/vector { Vector }
 
 pub const water_color = TestColor { r: 42, g: 169, b: 224, a: 255 }
@@ -67,4 +68,43 @@ pub fn open_deck(voyage: Int = 1) -> BrowserTab {
 pub fn brace(tab: BrowserTab) {
   tab.click("Brace now")
   wait(2s)
+}
+
+// The link to voyage 4242, in a window that's small enough to draw quickly.
+pub fn open_link() -> BrowserTab {
+  tab = open_page("/?voyage=4242")
+  tab.resize(390, 760)
+  tab
+}
+
+pub fn reload(tab: BrowserTab) {
+  tab.reload()
+  tab.set_frame_rate(4)
+}
+
+pub fn continue_at(tab: BrowserTab, flare: Int) {
+  tab.click("Continue voyage 4242 at flare {flare}")
+}
+
+// Goes from a briefing to its results.
+pub fn play_flare(tab: BrowserTab, spots: [Cell]) {
+  open_shutters(tab)
+  for spot in spots { click_cell(tab, spot) }
+  brace(tab)
+}
+
+// Goes from a briefing to the one after these flares, or to the log.
+pub fn play_flares(tab: BrowserTab, flares: [List<Cell>]) {
+  for spots in flares {
+    play_flare(tab, spots)
+    tab.click(css(".go"))
+  }
+}
+
+// Voyage 4242, once this many flares have been logged with the owner's spots.
+pub fn open_after_flares(count: Size) -> BrowserTab {
+  tab = open_link()
+  tab.click("Play voyage 4242")
+  play_flares(tab, my_spots[..count])
+  tab
 }

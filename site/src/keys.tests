@@ -91,7 +91,8 @@ test "the keys still work after the alarm is muted" {
 test "no click beside the deck takes the keys away during the warning" {
   set_time_limit(3m)
   tab = open_deck()
-  for box in tab.bounding_boxes(css(".panel :is(h1, h2, p, button:not(.go))")) {
+  staying = css(`.panel :is(h1, h2, p, button:not(.go, [aria-label="Back to the start"]))`)
+  for box in tab.bounding_boxes(staying) {
     tab.point_at(css("main"), box.x + box.width / 2.0, box.y + box.height / 2.0)
     for (key, name) in [("1", "Vega"), ("2", "Bolt")] {
       tab.pointer_down()

@@ -2,6 +2,8 @@
 import json { Json }
 import storage
 
+import ./rules/bookmark { Bookmark }
+
 data Saved { best_total: u16 = 0, is_muted: Bool = false }
 Saved is Json
 
@@ -21,3 +23,28 @@ pub fn record_total(total: u16) -> Bool {
 }
 
 pub fn set_muted(is_on: Bool) { @slot.change(it => it.is_muted = is_on) }
+
+// The voyage has a key of its own, so that damage to it harms nothing else. It isn't in a slot,
+// which would go on showing a move that the browser had refused to store.
+const voyage_key = "safest-spot-voyage"
+
+// The voyage that the browser is keeping.
+pub var bookmark = if_possible(stored_bookmark())
+
+fn if_possible(stored: Bookmark?) -> Bookmark? {
+  if (try stored).restore() is none { none } else { stored }
+}
+
+fn stored_bookmark() -> Bookmark? {
+  json.try_decode<Bookmark>(try Storage.get(:local, voyage_key))
+}
+
+pub fn keep(latest: Bookmark) {
+  if @bookmark == latest { return }
+  if not Storage.set(:local, voyage_key, json.encode(latest)) {
+    // Continuing from an older bookmark would give a second look at a flare.
+    _ = Storage.set(:local, voyage_key, none)
+  }
+
+  @bookmark = stored_bookmark()
+}

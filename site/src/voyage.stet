@@ -4,6 +4,7 @@ import time
 import widgets/dialog
 
 import ./game
+import ./rules/bookmark { Attempt, Bookmark }
 import ./rules/levels { levels }
 import ./rules/logbook { Logbook }
 import ./rules/shipyard { build_round, solved_example }
@@ -12,8 +13,10 @@ import ./saved
 pub type Screen = welcome | flare | log
 
 pub var screen = Screen.welcome
-pub var number = 1
-pub var is_practice = false
+pub var attempt = Attempt { number: 1, is_practice: false }
+
+// The first screen's switch, which is only for new voyages.
+pub var wants_practice = false
 
 // The voyage that a link asks for, if it names one.
 pub live invitation = voyage_number(router.query("voyage") else "")
@@ -25,15 +28,17 @@ pub live is_last_flare = @level_index == levels.size - 1
 
 pub var log = Logbook()
 pub live total_score = @log.total_score()
-pub var is_new_record = false
 
-live has_scores_to_lose =
-  @screen == :flare and (not @log.entries.is_empty() or game.phase == :results)
+live bookmark = Bookmark(@attempt, @log, game.phase, game.round.crew)
+
+live has_scores_to_lose = @screen == :flare
+  and saved.bookmark != @bookmark
+  and (not @log.entries.is_empty() or game.phase == :results)
 
 // The flare that's being played is the one that the log is waiting for, and the one that's being
 // looked back at is just as it was logged.
 tested claim if @screen == :flare {
-  @level_index == @log.entries.size and game.has_countdown != @is_practice
+  @level_index == @log.entries.size and game.has_countdown != @attempt.is_practice
 }
 
 tested claim if @screen == :log { game.round == @log.entries[@level_index].round }
@@ -44,10 +49,10 @@ fn voyage_number(text: Str) -> Int? {
   if parsed >= 1 { parsed } else { none }
 }
 
-pub fn set_practice(is_on: Bool) { @is_practice = is_on }
+pub fn set_practice(is_on: Bool) { @wants_practice = is_on }
 
 pub fn start(chosen: Int) {
-  @number = chosen
+  @attempt = Attempt { number: chosen, is_practice: @wants_practice }
   @log = Logbook()
   brief(0)
 }
@@ -59,6 +64,24 @@ pub fn start_todays() {
 }
 
 pub fn start_random() { start(1 + Random.below(999_999)) }
+
+// Continues the kept voyage, or opens its log if it's finished.
+pub fn resume() {
+  kept = saved.bookmark else return
+  restored = kept.restore() else panic("a kept voyage can be restored")
+  @attempt = kept.attempt
+  @log = restored.log
+  @screen = if @log.is_full() { :log } else { :flare }
+  @level_index = min(@log.entries.size, levels.size - 1)
+  game.resume(restored.play, start: build_round(@attempt.number, @level_index).crew)
+}
+
+task keep_each_move {
+  run while @screen == :flare
+  restart on @bookmark
+
+  saved.keep(@bookmark)
+}
 
 pub action leave() {
   skip if running
@@ -83,7 +106,7 @@ task ask_before_unloading {
 fn brief(index: Size) {
   @screen = :flare
   @level_index = index
-  game.begin(build_round(@number, index), is_timed: not @is_practice)
+  game.begin(build_round(@attempt.number, index), is_timed: not @attempt.is_practice)
 }
 
 pub fn go_on() {
@@ -93,7 +116,8 @@ pub fn go_on() {
 
 fn finish() {
   @screen = :log
-  @is_new_record = not @is_practice and saved.record_total(u16(@total_score))
+  @attempt.is_record = not @attempt.is_practice and saved.record_total(u16(@total_score))
+  saved.keep(@bookmark)
 }
 
 pub fn review(index: Size) {

@@ -43,11 +43,10 @@ test "a whole voyage ends in a log of its six flares" {
   expect_crew_in(tab, opening_spots)
   expect tab.texts(css(".probe h3, .probe header b")) == ["Dose in F5", "34.5"]
 
-  // Leaving asks first only if there are scores, so this shows that the old ones have gone.
   tab.click("Play another voyage")
   expect tab.is_visible("Flare 1 of 6")
   tab.click("Back to the start")
-  expect tab.is_visible("Play today's voyage")
+  expect tab.is_visible("Play today's voyage") and tab.has_text(css(".go"), "at flare 1")
 
   tab.reload()
   expect tab.is_visible("Your best voyage: 490 of 600")
@@ -144,8 +143,9 @@ test "a double click on Next flare doesn't skip one" {
   expect tab.is_visible("Flare 2 of 6") and tab.is_visible("Open the shutters")
 }
 
-test "leaving a voyage part way asks first" {
+test "leaving a voyage part way asks first, if the browser won't store it" {
   tab = open_deck()
+  tab.set_storage_full(true)
   brace(tab)
   tab.click("Back to the start")
   tab.click("Stay")
@@ -156,9 +156,12 @@ test "leaving a voyage part way asks first" {
   expect tab.is_visible("Flare 1 of 6")
 }
 
-test "a reload asks first, but only if there are scores to lose" {
+test "if the browser won't store anything, a reload asks once there are scores to lose" {
   set_time_limit(3m)
-  tab = open_deck()
+  tab = open_page("/?voyage=1")
+  tab.set_storage_full(true)
+  tab.click("Play voyage 1")
+  open_shutters(tab)
   tab.reload()
   expect tab.browser_messages().is_empty()
 

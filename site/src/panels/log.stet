@@ -17,12 +17,12 @@ pub view ShipsLog() {
   <hgroup>
     <h2>{rank_title(voyage.total_score / levels.size)}</h2>
     <p>
-      "Voyage {voyage.number}" if voyage.is_practice { ", with no countdown" }
+      "Voyage {voyage.attempt.number}" if voyage.attempt.is_practice { ", with no countdown" }
     </p>
   </hgroup>
   <div class="row">
     <p class="total"><b>"{voyage.total_score}"</b>" of {top_total}"</p>
-    if voyage.is_new_record { <span class="badge success end">"Your best yet"</span> }
+    if voyage.attempt.is_record { <span class="badge success end">"Your best yet"</span> }
   </div>
   <Flares/>
   <Probe/>

@@ -6,22 +6,37 @@ import ./legend { Legend }
 import ./probe { Probe }
 
 pub view Welcome() {
+  live can_continue = saved.bookmark is some(kept) and kept.stage is not :finished
+
   <p class="lead">
     "A solar flare is coming, and you have " <b>"ten seconds"</b> " to hide the crew. "
     "Every meter of water halves a beam, so look for tiles where the tanks line up."
   </p>
-  if voyage.invitation is some(number) {
-    <button class="go" on.click={voyage.start(number)}>"Play voyage {number}"</button>
-    <button on.click={voyage.start_todays()}>"Play today's voyage"</button>
-  } else {
-    <button class="go" on.click={voyage.start_todays()}>"Play today's voyage"</button>
+  if @can_continue and saved.bookmark is some(kept) {
+    <button class="go" on.click={voyage.resume()}>
+      "Continue voyage {kept.attempt.number} at flare {kept.logged.size + 1}"
+    </button>
   }
+  if voyage.invitation is some(number) {
+    <button class.go={not @can_continue} on.click={voyage.start(number)}>
+      "Play voyage {number}"
+    </button>
+  }
+  <button
+    class.go={not @can_continue and voyage.invitation is none}
+    on.click={voyage.start_todays()}
+  >
+    "Play today's voyage"
+  </button>
   <button on.click={voyage.start_random()}>"Play a random voyage"</button>
+  if not @can_continue and saved.bookmark is some(kept) {
+    <button on.click={voyage.resume()}>"Open the log of voyage {kept.attempt.number}"</button>
+  }
   <label>
     <input
       type="checkbox"
       role="switch"
-      checked={voyage.is_practice}
+      checked={voyage.wants_practice}
       on.change={voyage.set_practice(checked)}
     />
     "Practice with no countdown"

@@ -1,0 +1,123 @@
+// Leaving a voyage, and coming back to it.
+import test_tabs { BrowserTab, css, open_blank_tab, role, wait }
+
+import ./helpers {
+  brace, click_cell, continue_at, expect_crew_in, open_after_flares, open_briefing, open_link,
+  open_shutters, play_flare, reload,
+}
+import ./rules/samples { cells, my_spots }
+
+with test_tabs
+
+type Exit = reload | home
+
+fn leave(tab: BrowserTab, exit: Exit) {
+  match exit {
+    :reload => reload(tab)
+    :home => tab.click("Back to the start")
+  }
+
+  expect tab.browser_messages().is_empty() and tab.count(role(:dialog)) == 0
+}
+
+test "a voyage survives a reload at every briefing, at all of its results and at its log" {
+  set_time_limit(10m)
+  tab = open_after_flares(0)
+  for index, spots in my_spots {
+    leave(tab, :reload)
+    expect tab.texts(css(".go")) == ["Continue voyage 4242 at flare {index + 1}"]
+    continue_at(tab, index + 1)
+    play_flare(tab, spots)
+    results = tab.screen()
+    leave(tab, :reload)
+    continue_at(tab, index + 1)
+    expect tab.screen() == results
+    tab.press("n")
+  }
+
+  expect tab.texts(css("tbody tr > :last-child")) == ["94", "95", "90", "90", "79", "86"]
+  expect tab.texts(css(".total, .badge")) == ["534 of 600", "Your best yet"]
+  log = tab.screen()
+  leave(tab, :reload)
+  expect tab.texts(css(".go")) == ["Play voyage 4242"]
+  tab.click("Open the log of voyage 4242")
+  expect tab.screen() == log
+  tab.click("The Long Way Through")
+  expect_crew_in(tab, cells("G5 K7 J4"))
+
+  leave(tab, :home)
+  tab.click("Open the log of voyage 4242")
+  tab.click("Play another voyage")
+  leave(tab, :home)
+  expect not tab.is_visible("Open the log of voyage 4242")
+}
+
+test "a timed flare that's left has struck with the crew where they stood" {
+  set_time_limit(3m)
+  exit = each(Exit.reload, Exit.home)
+  tab = open_after_flares(0)
+  open_shutters(tab)
+  click_cell(tab, cells("G10")[0])
+  wait(4250ms)
+  expect tab.texts(role(:timer)) == ["6"]
+  leave(tab, exit)
+  continue_at(tab, 1)
+  click_cell(tab, cells("H8")[0])
+  expect_crew_in(tab, cells("G10 H12"))
+  expect tab.texts(css(".figures dd")) == ["115.9", "36.7", "51"]
+}
+
+test "a reload as the shutters begin to open buys no second look" {
+  set_time_limit(3m)
+  tab = open_after_flares(0)
+  tab.click("Open the shutters")
+  leave(tab, :reload)
+  continue_at(tab, 1)
+  expect tab.texts(css(".figures dd")) == ["200.0", "36.7", "0"]
+}
+
+test "practice continues as practice, and asks for whoever hasn't moved" {
+  set_time_limit(3m)
+  tab = open_link()
+  tab.click("Practice with no countdown")
+  tab.click("Play voyage 4242")
+  open_shutters(tab)
+  click_cell(tab, cells("G10")[0])
+  leave(tab, :reload)
+  expect not tab.is_checked("Practice with no countdown")
+  continue_at(tab, 1)
+  expect tab.texts(css(".countdown, .notice")) == ["∞", "Where should Bolt go?"]
+  expect_crew_in(tab, cells("G10 H12"))
+  click_cell(tab, cells("H8")[0])
+  tab.click("Brace now")
+  leave(tab, :home)
+  continue_at(tab, 1)
+  expect tab.texts(css(".figures dd")).last() == "100"
+}
+
+test "a timed voyage continues as timed, whatever the switch says" {
+  tab = open_after_flares(0)
+  leave(tab, :home)
+  tab.click("Practice with no countdown")
+  continue_at(tab, 1)
+  open_shutters(tab)
+  expect tab.texts(role(:timer)) == ["10"]
+}
+
+test "today's voyage can be continued on a later day" {
+  // The test's clock says March 1, when it's still February in Hawaii.
+  tab = open_blank_tab()
+  tab.set_time_zone("Pacific/Honolulu")
+  tab.visit("/")
+  tab.click("Play today's voyage")
+  tab.close()
+  expect open_link().texts(css(".go")) == ["Continue voyage 20270228 at flare 1"]
+}
+
+test "the largest number is kept exactly" {
+  tab = open_briefing(Int.max_value())
+  leave(tab, :reload)
+  tab.resize(320, 640)
+  expect tab.texts(css(".go")) == ["Continue voyage {Int.max_value()} at flare 1"]
+  expect not tab.overflows_horizontally(css("html, .panel, .panel > button"))
+}
