@@ -3,7 +3,7 @@ import test_tabs { BrowserTab, css, open_blank_tab, role, wait }
 
 import ./helpers {
   brace, click_cell, continue_at, expect_crew_in, open_after_flares, open_briefing, open_link,
-  open_shutters, play_flare, reload,
+  open_shutters, play_flare, play_flares, reload,
 }
 import ./rules/samples { cells, my_spots }
 
@@ -120,4 +120,37 @@ test "the largest number is kept exactly" {
   tab.resize(320, 640)
   expect tab.texts(css(".go")) == ["Continue voyage {Int.max_value()} at flare 1"]
   expect not tab.overflows_horizontally(css("html, .panel, .panel > button"))
+}
+
+test "a link to another voyage offers both, and asks before it replaces the kept one" {
+  set_time_limit(10m)
+  tab = open_after_flares(2)
+  tab.visit("/?voyage=7")
+  tab.set_frame_rate(4)
+  expect tab.texts(css(".go")) == ["Continue voyage 4242 at flare 3"]
+  tab.click("Play voyage 7")
+  expect tab.is_visible("Replace voyage 4242?")
+  tab.click("Keep it")
+  continue_at(tab, 3)
+  play_flares(tab, my_spots[2..])
+  expect tab.texts(css(".total, .badge")) == ["534 of 600", "Your best yet"]
+}
+
+test "every way of starting a voyage asks, and a yes replaces the kept one" {
+  set_time_limit(3m)
+  tab = open_after_flares(1)
+  leave(tab, :home)
+  for label in ["Play voyage 4242", "Play a random voyage"] {
+    tab.click(label)
+    tab.click("Keep it")
+  }
+
+  tab.click("Play today's voyage")
+  tab.click("Replace it")
+  leave(tab, :reload)
+  expect tab.texts(css(".go")) == ["Continue voyage 20270301 at flare 1"]
+
+  // This one has no score yet.
+  tab.click("Play voyage 4242")
+  expect tab.is_visible("Open the shutters")
 }

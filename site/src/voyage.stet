@@ -51,7 +51,15 @@ fn voyage_number(text: Str) -> Int? {
 
 pub fn set_practice(is_on: Bool) { @wants_practice = is_on }
 
-pub fn start(chosen: Int) {
+pub action start(chosen: Int) {
+  skip if running
+
+  if saved.bookmark is some(kept) and kept.has_scores_to_lose() {
+    question = "Replace voyage {kept.attempt.number}?"
+    detail = "You haven't finished it, and its scores will be lost."
+    if not await dialog.confirm(question, detail, accept: "Replace it", decline: "Keep it") { return }
+  }
+
   @attempt = Attempt { number: chosen, is_practice: @wants_practice }
   @log = Logbook()
   brief(0)

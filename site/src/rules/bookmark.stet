@@ -39,6 +39,15 @@ pub fn Bookmark.after_leaving(self) -> Bookmark {
   }
 }
 
+// Whether the voyage is unfinished, and would have a score if it were continued.
+pub fn Bookmark.has_scores_to_lose(self) -> Bool {
+  match @after_leaving().stage {
+    :briefing | :hiding(_) => not @logged.is_empty()
+    :struck(_) => true
+    :finished => false
+  }
+}
+
 // `play` is the flare that the log is waiting for, or the last one if the log is full.
 pub data Restored { log: Logbook, play: Play }
 

@@ -53,6 +53,17 @@ test "a voyage can't finish early, run to a seventh flare or have a number below
   expect after_flares(0, :briefing, Attempt { ..timed, number: 0 }).restore() is none
 }
 
+test "an unfinished voyage has a score to lose once a flare has struck, or would on leaving" {
+  crew = my_spots[0]
+  expect not after_flares(0, :briefing).has_scores_to_lose()
+  expect not after_flares(0, :hiding(crew), practice).has_scores_to_lose()
+  expect after_flares(0, :hiding(crew)).has_scores_to_lose()
+  expect after_flares(0, :struck(crew), practice).has_scores_to_lose()
+  expect after_flares(1, :briefing).has_scores_to_lose()
+  expect after_flares(5, :struck(my_spots[5])).has_scores_to_lose()
+  expect not after_flares(6, :finished).has_scores_to_lose()
+}
+
 type Step = open | wait(tenths: u8) | send(member: u8, cell: u8) | brace | go_on
 
 fn take_step(edit log: Logbook, edit play: Play, number: Int, step: Step) {
