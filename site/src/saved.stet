@@ -26,7 +26,7 @@ pub fn set_muted(is_on: Bool) { @slot.change(it => it.is_muted = is_on) }
 
 // The voyage has a key of its own, so that damage to it harms nothing else. It isn't in a slot,
 // which would go on showing a move that the browser had refused to store.
-const voyage_key = "safest-spot-voyage"
+pub const voyage_key = "safest-spot-voyage"
 
 // The voyage that the browser is keeping.
 pub var bookmark = if_possible(stored_bookmark())
@@ -39,12 +39,20 @@ fn stored_bookmark() -> Bookmark? {
   json.try_decode<Bookmark>(try Storage.get(:local, voyage_key))
 }
 
+// Reads the kept voyage again, and returns true if another tab had changed it.
+pub fn catch_up() -> Bool {
+  stored = stored_bookmark()
+  if stored == @bookmark { return false }
+  known = replace(edit @bookmark, if_possible(stored))
+  @bookmark != known
+}
+
 pub fn keep(latest: Bookmark) {
   if @bookmark == latest { return }
-  if not Storage.set(:local, voyage_key, json.encode(latest)) {
+  if Storage.set(:local, voyage_key, json.encode(latest)) {
+    @bookmark = latest
+  } else {
     // Continuing from an older bookmark would give a second look at a flare.
-    _ = Storage.set(:local, voyage_key, none)
+    if Storage.set(:local, voyage_key, none) { @bookmark = none }
   }
-
-  @bookmark = stored_bookmark()
 }

@@ -1,7 +1,9 @@
 // A voyage: six flares in a row, and then the log.
 import router
+import storage
 import time
 import widgets/dialog
+import widgets/toasts
 
 import ./game
 import ./rules/bookmark { Attempt, Bookmark }
@@ -54,6 +56,7 @@ pub fn set_practice(is_on: Bool) { @wants_practice = is_on }
 pub action start(chosen: Int) {
   skip if running
 
+  _ = yield_to_other_tab()
   if saved.bookmark is some(kept) and kept.has_scores_to_lose() {
     question = "Replace voyage {kept.attempt.number}?"
     detail = "You haven't finished it, and its scores will be lost."
@@ -75,6 +78,7 @@ pub fn start_random() { start(1 + Random.below(999_999)) }
 
 // Continues the kept voyage, or opens its log if it's finished.
 pub fn resume() {
+  _ = yield_to_other_tab()
   kept = saved.bookmark else return
   restored = kept.restore() else panic("a kept voyage can be restored")
   @attempt = kept.attempt
@@ -88,7 +92,21 @@ task keep_each_move {
   run while @screen == :flare
   restart on @bookmark
 
-  saved.keep(@bookmark)
+  if not yield_to_other_tab() { saved.keep(@bookmark) }
+}
+
+live other_tabs = storage.watch(saved.voyage_key, on.outside_change: _ = yield_to_other_tab())
+
+// If another tab has changed the kept voyage, this one stops playing and returns true. A tab that
+// was frozen may not have heard, so it also looks before it keeps anything.
+fn yield_to_other_tab() -> Bool {
+  if not saved.catch_up() { return false }
+  if @screen == :flare {
+    show_welcome()
+    toasts.show("The game has moved to another tab.")
+  }
+
+  true
 }
 
 pub action leave() {
@@ -101,6 +119,10 @@ pub action leave() {
     }
   }
 
+  show_welcome()
+}
+
+fn show_welcome() {
   @screen = :welcome
   game.show(solved_example())
 }
@@ -123,6 +145,7 @@ pub fn go_on() {
 }
 
 fn finish() {
+  if yield_to_other_tab() { return }
   @screen = :log
   @attempt.is_record = not @attempt.is_practice and saved.record_total(u16(@total_score))
   saved.keep(@bookmark)

@@ -1,0 +1,64 @@
+// Several tabs of one browser.
+import test_tabs { css, role, wait }
+
+import ./helpers {
+  click_cell, continue_at, expect_crew_in, open_after_flares, open_briefing, open_link,
+  open_shutters,
+}
+import ./rules/samples { cells }
+import ./saved { voyage_key }
+
+with test_tabs
+
+test "a warning that's paused in one tab is over once another has shown its results" {
+  set_time_limit(3m)
+  first = open_after_flares(0)
+  open_shutters(first)
+  click_cell(first, cells("G10")[0])
+  first.hide()
+
+  second = open_link()
+  expect first.count(role(:timer)) == 1
+  continue_at(second, 1)
+  expect second.texts(css(".figures dd")).last() == "51"
+
+  first.show()
+  expect first.is_visible("The game has moved to another tab.")
+  continue_at(first, 1)
+  click_cell(first, cells("H8")[0])
+  expect first.texts(css(".figures dd")).last() == "51"
+}
+
+test "a tab that never heard of the other's change can't keep a move or a strike" {
+  set_time_limit(3m)
+  tab = open_after_flares(0)
+  open_shutters(tab)
+  struck = (tab.stored(:local, voyage_key) else "").replace("hiding", "struck")
+  tab.store(:local, voyage_key, struck, is_heard: false)
+  if each(true, false) { click_cell(tab, cells("G10")[0]) } else { wait(11s) }
+  expect tab.stored(:local, voyage_key) == struck
+  continue_at(tab, 1)
+  expect tab.texts(css(".figures dd")).last() == "0"
+}
+
+test "the voyage that started last is kept, and the other tab offers it" {
+  first = open_after_flares(0)
+  second = open_briefing(7)
+  expect first.texts(css(".go")) == ["Continue voyage 7 at flare 1"]
+  expect second.is_visible("Open the shutters")
+}
+
+test "two tabs can take turns at a practice flare, and no move is lost" {
+  set_time_limit(3m)
+  first = open_link()
+  first.click("Practice with no countdown")
+  first.click("Play voyage 4242")
+  open_shutters(first)
+  second = open_link()
+  continue_at(second, 1)
+  click_cell(second, cells("G10")[0])
+  continue_at(first, 1)
+  click_cell(first, cells("H8")[0])
+  continue_at(second, 1)
+  expect_crew_in(second, cells("G10 H8"))
+}
