@@ -27,8 +27,10 @@ claim never uses Round.send except [Play.send, shipyard.solved_example]
 claim never uses Play.new except [voyage.brief, Bookmark.restore]
 claim before voyage.brief(_) { Logbook.new called or Logbook.record returned true }
 
-// A record is saved only for a whole voyage.
-claim before saved.record_total(_) { Logbook.is_full returned true }
+// The only total that's saved as a record is one that the rules allow.
+claim before saved.record_total(total) {
+  any Bookmark.total_for_record returned allowed { allowed == total }
+}
 
 view Page() {
   <main class="game dark" on.keydown={keys.press(event)}>

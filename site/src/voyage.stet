@@ -30,6 +30,7 @@ pub live is_last_flare = @level_index == levels.size - 1
 
 pub var log = Logbook()
 pub live total_score = @log.total_score()
+pub live is_best_yet = @attempt.is_record and @total_score >= saved.best_total
 
 live bookmark = Bookmark(@attempt, @log, game.phase, game.round.crew)
 
@@ -60,9 +61,13 @@ pub action start(chosen: Int) {
   if saved.bookmark is some(kept) and kept.has_scores_to_lose() {
     question = "Replace voyage {kept.attempt.number}?"
     detail = "You haven't finished it, and its scores will be lost."
-    if not await dialog.confirm(question, detail, accept: "Replace it", decline: "Keep it") { return }
+    if not await dialog.confirm(question, detail, accept: "Replace it", decline: "Keep it") {
+      return
+    }
   }
 
+  // A tab that was discarded during its last warning had no chance to save its record.
+  if saved.bookmark is some(kept) { _ = save_any_record(kept.after_leaving()) }
   @attempt = Attempt { number: chosen, is_practice: @wants_practice }
   @log = Logbook()
   brief(0)
@@ -92,7 +97,17 @@ task keep_each_move {
   run while @screen == :flare
   restart on @bookmark
 
-  if not yield_to_other_tab() { saved.keep(@bookmark) }
+  keep(@bookmark)
+}
+
+fn keep(latest: Bookmark) {
+  if yield_to_other_tab() { return }
+  if save_any_record(latest) { @attempt.is_record = true }
+  saved.keep(Bookmark { ..latest, attempt: @attempt })
+}
+
+fn save_any_record(voyage: Bookmark) -> Bool {
+  voyage.total_for_record() is some(total) and saved.record_total(total)
 }
 
 live other_tabs = storage.watch(saved.voyage_key, on.outside_change: _ = yield_to_other_tab())
@@ -119,6 +134,19 @@ pub action leave() {
     }
   }
 
+  go_home()
+}
+
+// Otherwise the browser's Back button could bring the page back in the middle of its warning.
+task strike_on_leaving_the_page {
+  run while game.is_alarm_on and game.has_countdown
+
+  await Window.wait_for(["pagehide"])
+  go_home()
+}
+
+fn go_home() {
+  if @screen == :flare { keep(@bookmark.after_leaving()) }
   show_welcome()
 }
 
@@ -145,10 +173,8 @@ pub fn go_on() {
 }
 
 fn finish() {
-  if yield_to_other_tab() { return }
   @screen = :log
-  @attempt.is_record = not @attempt.is_practice and saved.record_total(u16(@total_score))
-  saved.keep(@bookmark)
+  keep(@bookmark)
 }
 
 pub fn review(index: Size) {

@@ -52,16 +52,18 @@ test "a whole voyage ends in a log of its six flares" {
   expect tab.is_visible("Your best voyage: 490 of 600")
 }
 
-// Scores 100 on the first flare of voyage 1, and sits out the rest, up to the last one's results.
+// Scores 100 on the first flare of voyage 1, and sits out the rest, up to the last one's warning.
 fn play_for_a_hundred(tab: BrowserTab) {
   for index in 0..6 {
-    if index > 0 { tab.click("Next flare") }
+    if index > 0 {
+      brace(tab)
+      tab.click("Next flare")
+    }
+
     open_shutters(tab)
     if index == 0 {
       for spot in [Cell(0, 2), Cell(-4, 1)] { click_cell(tab, spot) }
     }
-
-    brace(tab)
   }
 }
 
@@ -72,6 +74,7 @@ test "a practice voyage sets no record, and its challenge says what it was" {
   tab.click("Practice with no countdown")
   tab.click("Play voyage 1")
   play_for_a_hundred(tab)
+  brace(tab)
   tab.click("Finish the voyage")
   expect not tab.is_visible("Your best yet") and tab.stored(:local, "safest-spot") is none
   tab.click("Copy a challenge for a friend")
@@ -87,6 +90,7 @@ test "a total is a record only if it beats the one that another tab sets meanwhi
   tab.resize(390, 760)
   play_for_a_hundred(tab)
   tab.store(:local, "safest-spot", "\{\"best_total\":{other}}", is_heard: false)
+  brace(tab)
   tab.click("Finish the voyage")
   expect tab.is_visible("Your best yet") == (other < 100)
   tab.reload()

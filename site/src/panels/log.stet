@@ -22,7 +22,7 @@ pub view ShipsLog() {
   </hgroup>
   <div class="row">
     <p class="total"><b>"{voyage.total_score}"</b>" of {top_total}"</p>
-    if voyage.attempt.is_record { <span class="badge success end">"Your best yet"</span> }
+    if voyage.is_best_yet { <span class="badge success end">"Your best yet"</span> }
   </div>
   <Flares/>
   <Probe/>

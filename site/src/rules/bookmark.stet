@@ -68,6 +68,17 @@ pub fn Bookmark.restore(self) -> Restored? {
   Restored { log, play }
 }
 
+// The total that may set a record. Only a timed voyage whose last flare has struck has one.
+pub fn Bookmark.total_for_record(self) -> u16? {
+  if @attempt.is_practice or @stage is not :struck(_) or @logged.size != levels.size - 1 {
+    return none
+  }
+
+  var restored = try @restore()
+  _ = restored.log.record(@logged.size, restored.play)
+  u16(restored.log.total_score())
+}
+
 fn restore_log(number: Int, logged: [List<Cell>]) -> Logbook? {
   if logged.size > levels.size { return none }
   var log = Logbook()

@@ -64,6 +64,13 @@ test "an unfinished voyage has a score to lose once a flare has struck, or would
   expect not after_flares(6, :finished).has_scores_to_lose()
 }
 
+test "a total counts for a record once a timed voyage's sixth flare has struck" {
+  expect after_flares(5, :struck(my_spots[5])).total_for_record() == 534
+  expect after_flares(5, :struck(my_spots[5]), practice).total_for_record() is none
+  expect after_flares(5, :hiding(my_spots[5])).total_for_record() is none
+  expect after_flares(4, :struck(my_spots[4])).total_for_record() is none
+}
+
 type Step = open | wait(tenths: u8) | send(member: u8, cell: u8) | brace | go_on
 
 fn take_step(edit log: Logbook, edit play: Play, number: Int, step: Step) {
