@@ -27,6 +27,9 @@ claim never uses Round.send except [Play.send, shipyard.solved_example]
 claim never uses Play.new except [voyage.brief, Bookmark.restore]
 claim before voyage.brief(_) { Logbook.new called or Logbook.record returned true }
 
+// No shutters open without that being remembered.
+claim before Play.open_shutters(_) { saved.mark_seen called }
+
 // The only total that's saved as a record is one that the rules allow.
 claim before saved.record_total(total) {
   any Bookmark.total_for_record returned allowed { allowed == total }

@@ -2,22 +2,27 @@
 import json
 import test_tabs { BrowserTab, css }
 
-import ./helpers { continue_at, open_after_flares, open_link, open_shutters, play_flare, reload }
+import ./helpers {
+  continue_at, open_after_flares, open_link, open_shutters, play_flare, play_flares, reload,
+}
 import ./rules/bookmark { Attempt, Bookmark, Stage }
-import ./rules/samples { my_spots }
+import ./rules/samples { cells, my_spots }
 import ./saved { voyage_key }
 
 with test_tabs
 
+const best_spots =
+  ["G10 H8", "F4 G5 E11", "E5 F7 E4", "G8 F7 G2", "F4 F5 F6 H6", "E8 H13 D8 H5 F6"].map(cells)
+
 // The first screen, in a browser that has kept the owner's spots in five flares.
 fn open_before_sixth(stage: Stage) -> BrowserTab {
-  attempt = Attempt { number: 4242, is_practice: false }
+  attempt = Attempt { number: 4242, is_practice: false, is_replay: false }
   tab = open_link()
   tab.store(:local, voyage_key, json.encode(Bookmark { attempt, logged: my_spots[..5], stage }))
   tab
 }
 
-test "a record doesn't wait for Finish the voyage" {
+test "a record doesn't wait for Finish the voyage, and a perfect replay doesn't beat it" {
   set_time_limit(10m)
   tab = open_after_flares(5)
   play_flare(tab, my_spots[5])
@@ -26,6 +31,13 @@ test "a record doesn't wait for Finish the voyage" {
   continue_at(tab, 6)
   tab.click("Finish the voyage")
   expect tab.texts(css(".total, .badge")) == ["534 of 600", "Your best yet"]
+
+  tab.click("Back to the start")
+  tab.click("Play voyage 4242")
+  play_flares(tab, best_spots)
+  expect tab.texts(css(".total, .badge")) == ["600 of 600"]
+  reload(tab)
+  expect tab.is_visible("Your best voyage: 534 of 600")
 }
 
 test "leaving during the sixth warning or its strike saves the record at once" {
@@ -55,4 +67,57 @@ test "a tab that was discarded in the sixth warning has its record, whether cont
 
   reload(tab)
   expect tab.is_visible("Your best voyage: 534 of 600")
+}
+
+test "a briefing alone doesn't spoil a first try" {
+  set_time_limit(10m)
+  tab = open_after_flares(0)
+  tab.click("Back to the start")
+  tab.click("Play voyage 4242")
+  play_flares(tab, my_spots)
+  expect tab.texts(css(".total, .badge")) == ["534 of 600", "Your best yet"]
+}
+
+test "a glimpse of one flare in practice makes the next try a replay" {
+  set_time_limit(10m)
+  tab = open_link()
+  tab.click("Practice with no countdown")
+  tab.click("Play voyage 4242")
+  tab.click("Open the shutters")
+  tab.click("Back to the start")
+  tab.click("Practice with no countdown")
+  tab.click("Play voyage 4242")
+  play_flares(tab, my_spots[..1])
+
+  // None of the other flares has been seen, so only the kept voyage says that it's a replay.
+  reload(tab)
+  continue_at(tab, 2)
+  play_flares(tab, my_spots[1..])
+  expect tab.texts(css(".total, .badge")) == ["534 of 600"]
+  expect tab.stored(:local, "safest-spot") is none
+}
+
+test "once a second tab has shown the sixth flare, the first can't better its record" {
+  set_time_limit(10m)
+  first = open_after_flares(5)
+  second = open_link()
+  continue_at(second, 6)
+  play_flare(second, [])
+  second.close()
+
+  continue_at(first, 6)
+  first.click("Finish the voyage")
+  expect first.texts(css(".total, .badge")) == ["448 of 600", "Your best yet"]
+  reload(first)
+  expect first.is_visible("Your best voyage: 448 of 600")
+}
+
+test "a last flare that was shown elsewhere makes a replay, even in a tab that never heard of it" {
+  set_time_limit(3m)
+  tab = open_before_sixth(:briefing)
+  continue_at(tab, 6)
+  tab.store(:local, "safest-spot-seen", `{"voyages":[{"number":4242,"flares":6}]}`, is_heard: false)
+  play_flares(tab, my_spots[5..])
+  expect tab.texts(css(".total, .badge")) == ["534 of 600"]
+  expect tab.stored(:local, "safest-spot") is none
 }

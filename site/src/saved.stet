@@ -3,6 +3,7 @@ import json { Json }
 import storage
 
 import ./rules/bookmark { Bookmark }
+import ./rules/seen { Seen }
 
 data Saved { best_total: u16 = 0, is_muted: Bool = false }
 Saved is Json
@@ -55,4 +56,32 @@ pub fn keep(latest: Bookmark) {
     // Continuing from an older bookmark would give a second look at a flare.
     if Storage.set(:local, voyage_key, none) { @bookmark = none }
   }
+}
+
+// This isn't in a slot either, which stops hearing other tabs once a save has failed.
+const seen_key = "safest-spot-seen"
+
+var seen = stored_seen()
+var seen_but_unsaved = Seen {}
+live other_tabs = storage.watch(seen_key, on.outside_change: @seen = stored_seen())
+
+fn stored_seen() -> Seen {
+  text = Storage.get(:local, seen_key) else return Seen {}
+  json.try_decode<Seen>(text) else Seen {}
+}
+
+pub fn has_seen(number: Int, level_index: Size) -> Bool {
+  @seen.has(number, level_index) or @seen_but_unsaved.has(number, level_index)
+}
+
+// Returns true if any tab had shown this flare already, even one that this tab hasn't heard from.
+pub fn mark_seen(number: Int, level_index: Size) -> Bool {
+  @seen = stored_seen()
+  was_seen = has_seen(number, level_index)
+  @seen.add(number, level_index)
+  if not Storage.set(:local, seen_key, json.encode(@seen)) {
+    @seen_but_unsaved.add(number, level_index)
+  }
+
+  was_seen
 }

@@ -15,7 +15,7 @@ import ./saved
 pub type Screen = welcome | flare | log
 
 pub var screen = Screen.welcome
-pub var attempt = Attempt { number: 1, is_practice: false }
+pub var attempt = Attempt { number: 1, is_practice: false, is_replay: false }
 
 // The first screen's switch, which is only for new voyages.
 pub var wants_practice = false
@@ -68,7 +68,7 @@ pub action start(chosen: Int) {
 
   // A tab that was discarded during its last warning had no chance to save its record.
   if saved.bookmark is some(kept) { _ = save_any_record(kept.after_leaving()) }
-  @attempt = Attempt { number: chosen, is_practice: @wants_practice }
+  @attempt = Attempt { number: chosen, is_practice: @wants_practice, is_replay: false }
   @log = Logbook()
   brief(0)
 }
@@ -165,6 +165,12 @@ fn brief(index: Size) {
   @screen = :flare
   @level_index = index
   game.begin(build_round(@attempt.number, index), is_timed: not @attempt.is_practice)
+}
+
+pub fn sound_alarm() {
+  if yield_to_other_tab() or game.phase != :briefing { return }
+  if saved.mark_seen(@attempt.number, @level_index) { @attempt.is_replay = true }
+  game.open_shutters()
 }
 
 pub fn go_on() {

@@ -16,7 +16,7 @@ pub view AlarmButton() {
         <Portrait who={character(member)} mood={:cheerful}/>
       }
     </div>
-    <button class="go" autofocus on.click={game.open_shutters()}>"Open the shutters"</button>
+    <button class="go" autofocus on.click={voyage.sound_alarm()}>"Open the shutters"</button>
   </div>
 }
 

@@ -10,7 +10,7 @@ import ./round { Round }
 import ./shipyard { build_round }
 
 // One go at a voyage's decks.
-pub data Attempt { number: Int, is_practice: Bool, is_record: Bool = false }
+pub data Attempt { number: Int, is_practice: Bool, is_replay: Bool, is_record: Bool = false }
 
 // What comes after the flares that have been logged.
 pub type Stage = briefing | hiding(crew: List<Cell>) | struck(crew: List<Cell>) | finished
@@ -53,7 +53,7 @@ pub data Restored { log: Logbook, play: Play }
 
 // The voyage as it continues. This is none if no play could have produced the bookmark.
 pub fn Bookmark.restore(self) -> Restored? {
-  if @attempt.number < 1 { return none }
+  if @attempt.number < 1 or (@attempt.is_record and not @may_be_record()) { return none }
   log = try restore_log(@attempt.number, @logged)
   if log.is_full() != (@stage is :finished) { return none }
 
@@ -68,14 +68,16 @@ pub fn Bookmark.restore(self) -> Restored? {
   Restored { log, play }
 }
 
-// The total that may set a record. Only a timed voyage whose last flare has struck has one.
-pub fn Bookmark.total_for_record(self) -> u16? {
-  if @attempt.is_practice or @stage is not :struck(_) or @logged.size != levels.size - 1 {
-    return none
-  }
+// Only a timed first try can set a record, and only once its last flare has struck.
+fn Bookmark.may_be_record(self) -> Bool {
+  struck = @logged.size + if @stage is :struck(_) { 1 } else { 0 }
+  struck == levels.size and not @attempt.is_practice and not @attempt.is_replay
+}
 
+pub fn Bookmark.total_for_record(self) -> u16? {
+  if not @may_be_record() { return none }
   var restored = try @restore()
-  _ = restored.log.record(@logged.size, restored.play)
+  if not restored.log.is_full() { _ = restored.log.record(@logged.size, restored.play) }
   u16(restored.log.total_score())
 }
 

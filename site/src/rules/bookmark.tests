@@ -1,7 +1,8 @@
 import ./samples { cells, my_spots }
 
-const timed = Attempt { number: 4242, is_practice: false }
-const practice = Attempt { number: 4242, is_practice: true }
+const timed = Attempt { number: 4242, is_practice: false, is_replay: false }
+const practice = Attempt { ..timed, is_practice: true }
+const replay = Attempt { ..timed, is_replay: true }
 
 fn after_flares(count: Size, stage: Stage, attempt: Attempt = timed) -> Bookmark {
   Bookmark { attempt, logged: my_spots[..count], stage }
@@ -64,11 +65,19 @@ test "an unfinished voyage has a score to lose once a flare has struck, or would
   expect not after_flares(6, :finished).has_scores_to_lose()
 }
 
-test "a total counts for a record once a timed voyage's sixth flare has struck" {
+test "a total counts for a record once a timed first try's sixth flare has struck" {
   expect after_flares(5, :struck(my_spots[5])).total_for_record() == 534
   expect after_flares(5, :struck(my_spots[5]), practice).total_for_record() is none
+  expect after_flares(5, :struck(my_spots[5]), replay).total_for_record() is none
   expect after_flares(5, :hiding(my_spots[5])).total_for_record() is none
   expect after_flares(4, :struck(my_spots[4])).total_for_record() is none
+}
+
+test "a record on practice, on a replay or on half a voyage is refused" {
+  expect after_flares(6, :finished, Attempt { ..timed, is_record: true }).restore() is not none
+  expect after_flares(6, :finished, Attempt { ..practice, is_record: true }).restore() is none
+  expect after_flares(6, :finished, Attempt { ..replay, is_record: true }).restore() is none
+  expect after_flares(3, :briefing, Attempt { ..timed, is_record: true }).restore() is none
 }
 
 type Step = open | wait(tenths: u8) | send(member: u8, cell: u8) | brace | go_on
@@ -113,7 +122,8 @@ test "a voyage that's left after any step comes back from JSON with its log and 
     take_step(edit log, edit play, number, flare[at % flare.size])
   }
 
-  text = json.encode(Bookmark(Attempt { number, is_practice }, log, play.phase, play.round.crew))
+  attempt = Attempt { ..timed, number, is_practice }
+  text = json.encode(Bookmark(attempt, log, play.phase, play.round.crew))
   restored = json.decode<Bookmark>(text).restore() else panic("dropped")
   expect restored.log == log and restored.play.round == play.round
   expect restored.play.has_countdown == play.has_countdown
