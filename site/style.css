@@ -218,7 +218,10 @@ button.go:active:enabled { translate: 0 3px; box-shadow: 0 1px 0 #b3770a }
 
 .lead b { color: var(--sun) }
 
-.panel > button { white-space: normal }
+.replay { font-size: 0.875rem; color: var(--sun) }
+.panel button + .replay { margin-top: -0.3rem; text-align: center; text-wrap: balance }
+
+.panel > button { white-space: normal; text-wrap: balance }
 
 .panel > button:not(.go) {
   height: auto;

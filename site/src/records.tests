@@ -1,12 +1,14 @@
 // Which voyages set a record, and when.
 import json
-import test_tabs { BrowserTab, css }
+import test_tabs { BrowserTab, css, open_blank_tab, wait }
 
 import ./helpers {
-  continue_at, open_after_flares, open_link, open_shutters, play_flare, play_flares, reload,
+  continue_at, open_after_flares, open_link, open_page, open_shutters, play_flare, play_flares,
+  reload,
 }
 import ./rules/bookmark { Attempt, Bookmark, Stage }
 import ./rules/samples { cells, my_spots }
+import ./rules/seen { Seen }
 import ./saved { voyage_key }
 
 with test_tabs
@@ -34,10 +36,17 @@ test "a record doesn't wait for Finish the voyage, and a perfect replay doesn't 
 
   tab.click("Back to the start")
   tab.click("Play voyage 4242")
-  play_flares(tab, best_spots)
-  expect tab.texts(css(".total, .badge")) == ["600 of 600"]
+  for spots in best_spots {
+    expect tab.is_visible("This is a replay, so it sets no record.")
+    play_flares(tab, [spots])
+  }
+
   reload(tab)
   expect tab.is_visible("Your best voyage: 534 of 600")
+  tab.click("Open the log of voyage 4242")
+  expect tab.texts(css(".total, .badge")) == ["600 of 600", "A replay: no record"]
+  tab.click("Copy a challenge for a friend")
+  expect (tab.copied() else "").contains("600 of 600 in Safest Spot on the Ship, on a replay. Try")
 }
 
 test "leaving during the sixth warning or its strike saves the record at once" {
@@ -93,7 +102,7 @@ test "a glimpse of one flare in practice makes the next try a replay" {
   reload(tab)
   continue_at(tab, 2)
   play_flares(tab, my_spots[1..])
-  expect tab.texts(css(".total, .badge")) == ["534 of 600"]
+  expect tab.texts(css(".total, .badge")) == ["534 of 600", "A replay: no record"]
   expect tab.stored(:local, "safest-spot") is none
 }
 
@@ -118,6 +127,61 @@ test "a last flare that was shown elsewhere makes a replay, even in a tab that n
   continue_at(tab, 6)
   tab.store(:local, "safest-spot-seen", `{"voyages":[{"number":4242,"flares":6}]}`, is_heard: false)
   play_flares(tab, my_spots[5..])
-  expect tab.texts(css(".total, .badge")) == ["534 of 600"]
+  expect tab.texts(css(".total, .badge")) == ["534 of 600", "A replay: no record"]
   expect tab.stored(:local, "safest-spot") is none
+}
+
+test "the first screen says which voyages would be replays, and a continued first try isn't one" {
+  set_time_limit(3m)
+  tab = open_after_flares(0)
+  other = open_link()
+  expect tab.count(css(".replay")) == 0 and other.count(css(".replay")) == 0
+  play_flares(tab, my_spots[..1])
+  expect other.texts(css(".replay")) == ["Voyage 4242 would be a replay, and set no record."]
+  continue_at(other, 2)
+  expect other.count(css(".replay")) == 0
+}
+
+test "today's voyage would be a replay until midnight" {
+  set_time_limit(3m)
+
+  // It's 23:00 in Hawaii.
+  tab = open_blank_tab()
+  tab.set_time_zone("Pacific/Honolulu")
+  tab.visit("/")
+  for label in ["Play today's voyage", "Open the shutters", "Back to the start"] {
+    tab.click(label)
+  }
+
+  expect tab.texts(css(".replay")) == ["Today's voyage would be a replay, and set no record."]
+  tab.hide()
+  wait(61m)
+  tab.show()
+  expect tab.count(css(".replay")) == 0
+}
+
+test "a browser that stores nothing still knows a replay, until it's reloaded" {
+  tab = open_link()
+  tab.set_storage_full(true)
+  for label in ["Play voyage 4242", "Open the shutters", "Back to the start", "Play voyage 4242"] {
+    tab.click(label)
+  }
+
+  expect tab.is_visible("This is a replay, so it sets no record.")
+}
+
+test "the oldest of 1,000 voyages is a replay, until another is shown" {
+  set_time_limit(3m)
+  var seen = Seen {}
+  seen.add(4242, 5)
+  for below in 0..999 { seen.add(Int.max_value() - below, 5) }
+  tab = open_link()
+  tab.store(:local, "safest-spot-seen", json.encode(seen))
+  reload(tab)
+  expect tab.texts(css(".replay")) == ["Voyage 4242 would be a replay, and set no record."]
+  for label in ["Play today's voyage", "Open the shutters", "Back to the start"] {
+    tab.click(label)
+  }
+
+  expect tab.texts(css(".replay")) == ["Today's voyage would be a replay, and set no record."]
 }

@@ -28,6 +28,10 @@ pub var level_index: Size = 0
 pub live level = levels[@level_index]
 pub live is_last_flare = @level_index == levels.size - 1
 
+// A briefing gives warning, though it's opening the shutters that makes the voyage a replay.
+pub live is_replay =
+  @attempt.is_replay or (game.phase == :briefing and saved.has_seen(@attempt.number, @level_index))
+
 pub var log = Logbook()
 pub live total_score = @log.total_score()
 pub live is_best_yet = @attempt.is_record and @total_score >= saved.best_total
@@ -74,11 +78,12 @@ pub action start(chosen: Int) {
 }
 
 // A day's voyage is numbered by the player's own date, as in 20270301.
-pub fn start_todays() {
+pub fn todays_number() -> Int {
   today = time.date(Clock.now() + 1m * Window.utc_offset_minutes())
-  start(Int(today.year) * 10_000 + Int(today.month) * 100 + today.day)
+  Int(today.year) * 10_000 + Int(today.month) * 100 + today.day
 }
 
+pub fn start_todays() { start(todays_number()) }
 pub fn start_random() { start(1 + Random.below(999_999)) }
 
 // Continues the kept voyage, or opens its log if it's finished.

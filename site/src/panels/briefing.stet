@@ -22,6 +22,9 @@ pub view AlarmButton() {
 
 pub view Briefing() {
   <p class="lead">{voyage.level.advice}</p>
+  if voyage.is_replay {
+    <p class="replay">"This is a replay, so it sets no record."</p>
+  }
   <dl class="figures">
     <div><dt>"Crew"</dt><dd>"{game.round.crew.size}"</dd></div>
     <div><dt>"Beams"</dt><dd>"{game.round.deck.beams.size}"</dd></div>

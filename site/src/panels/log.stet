@@ -23,6 +23,7 @@ pub view ShipsLog() {
   <div class="row">
     <p class="total"><b>"{voyage.total_score}"</b>" of {top_total}"</p>
     if voyage.is_best_yet { <span class="badge success end">"Your best yet"</span> }
+    if voyage.is_replay { <span class="badge warning end">"A replay: no record"</span> }
   </div>
   <Flares/>
   <Probe/>

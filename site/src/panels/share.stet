@@ -14,7 +14,8 @@ pub view ShareButton() {
 fn copy_challenge() {
   link = "{window.location.origin}{window.location.pathname}?voyage={voyage.attempt.number}"
   pace = if voyage.attempt.is_practice { ", with no countdown" } else { "" }
-  boast = "I scored {voyage.total_score} of {top_total} in Safest Spot on the Ship{pace}."
+  replay = if voyage.is_replay { ", on a replay" } else { "" }
+  boast = "I scored {voyage.total_score} of {top_total} in Safest Spot on the Ship{replay}{pace}."
   if await Clipboard.write("{boast} Try the same decks: {link}") {
     toasts.show("Copied your score, and a link to these decks.", kind: :success)
   } else {

@@ -7,6 +7,14 @@ import ./probe { Probe }
 
 pub view Welcome() {
   live can_continue = saved.bookmark is some(kept) and kept.stage is not :finished
+  var todays_number = voyage.todays_number()
+
+  task follow_the_date {
+    loop {
+      await sleep(1s)
+      @todays_number = voyage.todays_number()
+    }
+  }
 
   <p class="lead">
     "A solar flare is coming, and you have " <b>"ten seconds"</b> " to hide the crew. "
@@ -21,6 +29,7 @@ pub view Welcome() {
     <button class.go={not @can_continue} on.click={voyage.start(number)}>
       "Play voyage {number}"
     </button>
+    <ReplayNote number={number} name="Voyage {number}"/>
   }
   <button
     class.go={not @can_continue and voyage.invitation is none}
@@ -28,6 +37,7 @@ pub view Welcome() {
   >
     "Play today's voyage"
   </button>
+  <ReplayNote number={@todays_number} name="Today's voyage"/>
   <button on.click={voyage.start_random()}>"Play a random voyage"</button>
   if not @can_continue and saved.bookmark is some(kept) {
     <button on.click={voyage.resume()}>"Open the log of voyage {kept.attempt.number}"</button>
@@ -46,4 +56,10 @@ pub view Welcome() {
   }
   <Probe/>
   <Legend/>
+}
+
+view ReplayNote(number: Int, name: Str) {
+  if saved.has_seen(number, 0) {
+    <p class="replay">"{name} would be a replay, and set no record."</p>
+  }
 }
