@@ -71,7 +71,9 @@ fn stored_seen() -> Seen {
 }
 
 pub fn has_seen(number: Int, level_index: Size) -> Bool {
-  @seen.has(number, level_index) or @seen_but_unsaved.has(number, level_index)
+  @seen.has(number, level_index)
+    or @seen_but_unsaved.has(number, level_index)
+    or (@bookmark is some(kept) and kept.has_shown(number, level_index))
 }
 
 // Returns true if any tab had shown this flare already, even one that this tab hasn't heard from.

@@ -59,3 +59,14 @@ test "once storage has room again, the next move keeps the whole voyage" {
   expect tab.browser_messages().is_empty()
   expect tab.texts(css(".go")) == ["Continue voyage 4242 at flare 2"]
 }
+
+test "if the list of what's been seen is damaged, the kept voyage's flares still count" {
+  set_time_limit(3m)
+  tab = open_after_flares(1)
+  tab.store(:local, seen_key, `{"voyages":[{"num`)
+  tab.reload()
+  expect tab.texts(css(".replay")) == ["Voyage 4242 would be a replay, and set no record."]
+  tab.click("Play voyage 4242")
+  tab.click("Replace it")
+  expect tab.texts(css(".replay")) == ["This is a replay, so it sets no record."]
+}

@@ -70,11 +70,17 @@ pub action start(chosen: Int) {
     }
   }
 
-  // A tab that was discarded during its last warning had no chance to save its record.
-  if saved.bookmark is some(kept) { _ = save_any_record(kept.after_leaving()) }
+  if saved.bookmark is some(kept) { retire(kept) }
   @attempt = Attempt { number: chosen, is_practice: @wants_practice, is_replay: false }
   @log = Logbook()
   brief(0)
+}
+
+// Saves what must outlast a voyage that's being replaced. Its record isn't saved yet if its tab was
+// discarded during the last warning, and the list of what's been seen may have been damaged.
+fn retire(kept: Bookmark) {
+  _ = save_any_record(kept.after_leaving())
+  if kept.has_shown(kept.attempt.number, 0) { _ = saved.mark_seen(kept.attempt.number, 0) }
 }
 
 // A day's voyage is numbered by the player's own date, as in 20270301.

@@ -48,6 +48,11 @@ pub fn Bookmark.has_scores_to_lose(self) -> Bool {
   }
 }
 
+pub fn Bookmark.has_shown(self, number: Int, level_index: Size) -> Bool {
+  opened = @logged.size + if @stage is :hiding(_) | :struck(_) { 1 } else { 0 }
+  number == @attempt.number and level_index < opened
+}
+
 // `play` is the flare that the log is waiting for, or the last one if the log is full.
 pub data Restored { log: Logbook, play: Play }
 
