@@ -25,6 +25,7 @@ claim never uses Round.send except [Play.send, shipyard.solved_example]
 // A new warning comes only with a new voyage, once the last flare has been logged, or from a
 // bookmark.
 claim never uses Play.new except [voyage.brief, Bookmark.restore]
+claim never uses game.resume except [voyage.resume]
 claim before voyage.brief(_) { Logbook.new called or Logbook.record returned true }
 
 // No shutters open without that being remembered.

@@ -6,6 +6,7 @@ import ./cell { Cell }
 import ./levels { levels }
 import ./logbook { Logbook }
 import ./play { Phase, Play }
+import ./ranking { is_placement }
 import ./round { Round }
 import ./shipyard { build_round }
 
@@ -21,6 +22,8 @@ pub Bookmark is Json { is_saved = true }
 
 // `phase` and `crew` are those of the flare that the log is waiting for, unless it's full.
 pub fn Bookmark.new(attempt: Attempt, log: Logbook, phase: Phase, crew: [Cell]) -> Bookmark {
+  claim result.attempt == attempt
+
   stage: Stage = match phase {
     _ if log.is_full() => :finished
     :briefing => :briefing
@@ -56,8 +59,44 @@ pub fn Bookmark.has_shown(self, number: Int, level_index: Size) -> Bool {
 // `play` is the flare that the log is waiting for, or the last one if the log is full.
 pub data Restored { log: Logbook, play: Play }
 
+// The whole crew of this flare are in different free cells of its deck.
+spec fn fits(number: Int, level_index: Size, crew: [Cell]) -> Bool {
+  start = build_round(number, level_index)
+  crew.size == start.crew.size and is_placement(start.deck, crew)
+}
+
+spec fn is_flare(round: Round, number: Int, level_index: Size) -> Bool {
+  start = build_round(number, level_index)
+  identical(round.deck, start.deck) and round.crew.size == start.crew.size
+}
+
+spec fn Bookmark.is_possible(self) -> Bool {
+  @attempt.number >= 1
+    and (if @attempt.is_record { @may_be_record() })
+    and (if @stage is :finished { @logged.size == 6 } else { @logged.size < 6 })
+    and (every at in 0..@logged.size { fits(@attempt.number, at, @logged[at]) })
+    and (if @stage is :hiding(crew) | :struck(crew) { fits(@attempt.number, @logged.size, crew) })
+}
+
 // The voyage as it continues. This is none if no play could have produced the bookmark.
 pub fn Bookmark.restore(self) -> Restored? {
+  claim (result is not none) == @is_possible()
+  claim if result is some(restored) { has_logged(restored.log, @attempt.number, @logged) }
+  claim if result is some(restored) { restored.play.has_countdown != @attempt.is_practice }
+  claim if result is some(restored) and @stage is :hiding(crew) | :struck(crew) {
+    restored.play.round.crew == crew
+      and is_flare(restored.play.round, @attempt.number, @logged.size)
+  }
+
+  claim if result is some(restored) {
+    match @stage {
+      :briefing => restored.play.phase == :briefing
+        and identical(restored.play.round, build_round(@attempt.number, @logged.size))
+      :hiding(_) if @attempt.is_practice => restored.play.phase == :warning
+      else => restored.play.phase == :results
+    }
+  }
+
   if @attempt.number < 1 or (@attempt.is_record and not @may_be_record()) { return none }
   log = try restore_log(@attempt.number, @logged)
   if log.is_full() != (@stage is :finished) { return none }
@@ -79,14 +118,36 @@ fn Bookmark.may_be_record(self) -> Bool {
   struck == levels.size and not @attempt.is_practice and not @attempt.is_replay
 }
 
+// The total to set against the best one, as the last flare strikes.
 pub fn Bookmark.total_for_record(self) -> u16? {
-  if not @may_be_record() { return none }
+  claim (result is not none)
+    == (@is_possible()
+      and @logged.size == 5
+      and @stage is :struck(_)
+      and not @attempt.is_practice
+      and not @attempt.is_replay)
+
+  claim if result is some(total) and @restore() is some(back) {
+    total == back.log.total_score() + back.play.round.outcome().score
+  }
+
+  if @stage is :finished or not @may_be_record() { return none }
   var restored = try @restore()
-  if not restored.log.is_full() { _ = restored.log.record(@logged.size, restored.play) }
+  _ = restored.log.record(@logged.size, restored.play)
   u16(restored.log.total_score())
 }
 
+spec fn has_logged(log: Logbook, number: Int, logged: [List<Cell>]) -> Bool {
+  log.entries.size == logged.size and every at in 0..logged.size {
+    log.entries[at].round.crew == logged[at] and is_flare(log.entries[at].round, number, at)
+  }
+}
+
 fn restore_log(number: Int, logged: [List<Cell>]) -> Logbook? {
+  claim (result is not none)
+    == (logged.size <= 6 and every at in 0..logged.size { fits(number, at, logged[at]) })
+  claim if result is some(log) { has_logged(log, number, logged) }
+
   if logged.size > levels.size { return none }
   var log = Logbook()
   for index, crew in logged {
@@ -97,5 +158,33 @@ fn restore_log(number: Int, logged: [List<Cell>]) -> Logbook? {
 }
 
 fn placed_round(number: Int, level_index: Size, crew: [Cell]) -> Round? {
+  claim (result is not none) == fits(number, level_index, crew)
+  claim if result is some(round) { round.crew == crew and is_flare(round, number, level_index) }
+
   build_round(number, level_index).with_crew_in(crew)
+}
+
+// Wherever a voyage is left, it can be continued with the same log, and a flare that had opened has
+// its crew where they stood. If that flare was timed, it's over.
+pub proof fn leaving_loses_nothing_and_buys_nothing(
+  attempt: Attempt,
+  log: Logbook,
+  play: Play,
+  kept: Bookmark,
+) {
+  require kept == Bookmark(attempt, log, play.phase, play.round.crew)
+  require attempt.number >= 1 and (if attempt.is_record { kept.may_be_record() })
+  require every at in 0..log.entries.size { is_flare(log.entries[at].round, attempt.number, at) }
+  require log.is_full() or is_flare(play.round, attempt.number, log.entries.size)
+  claim kept.restore() is not none
+  claim if kept.restore() is some(back) {
+    back.log.entries.size == log.entries.size and every at in 0..log.entries.size {
+      back.log.entries[at].round.crew == log.entries[at].round.crew
+        and identical(back.log.entries[at].round.deck, log.entries[at].round.deck)
+    }
+  }
+
+  claim if kept.restore() is some(back) and play.phase != :briefing and not log.is_full() {
+    back.play.round.crew == play.round.crew and (attempt.is_practice or back.play.phase == :results)
+  }
 }

@@ -27,12 +27,15 @@ pub fn Play.new(round: Round, has_countdown: Bool) -> Play {
 // A round that's over, and can only be looked at.
 pub fn Play.finished(round: Round, has_countdown: Bool = false) -> Play {
   claim identical(result.round, round) and result.phase == :results
+  claim result.has_countdown == has_countdown
 
   Play { round, phase: :results, has_countdown }
 }
 
 // A round whose shutters are open already. There's no such way into a timed warning.
 pub fn Play.in_practice(round: Round) -> Play {
+  claim identical(result.round, round) and result.phase == :warning and not result.has_countdown
+
   Play { round, phase: :warning, has_countdown: false }
 }
 

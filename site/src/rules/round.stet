@@ -44,6 +44,9 @@ pub fn Round.send(edit self, member: Size, cell: Cell) -> Bool {
 
 // The same round with the whole crew in these cells, if they could be there.
 pub fn Round.with_crew_in(self, cells: [Cell]) -> Round? {
+  claim (result is not none) == (cells.size == @crew.size and is_placement(@deck, cells))
+  claim if result is some(round) { round.crew == cells and identical(round.deck, @deck) }
+
   if cells.size != @crew.size { return none }
   for at, cell in cells {
     if not @deck.is_free(cell) or cells[..at].has(cell) { return none }

@@ -15,6 +15,15 @@ pub fn Seen.has(self, number: Int, level_index: Size) -> Bool {
 }
 
 pub fn Seen.add(edit self, number: Int, level_index: Size) {
+  claim @has(number, level_index) and @voyages[0].number == number
+
+  // The latest 999 others stay as they were, and this voyage loses none of its flares.
+  spec others = (old @voyages).filter(voyage => voyage.number != number)
+  claim @voyages[1..] == others[..min(others.size, 999)]
+  claim every index: Size {
+    @has(number, index) == (index <= level_index or (old self).has(number, index))
+  }
+
   var flares: Int = level_index + 1
   for voyage in @voyages {
     if voyage.number == number { flares = max(flares, voyage.flares) }
