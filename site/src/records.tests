@@ -7,14 +7,11 @@ import ./helpers {
   reload,
 }
 import ./rules/bookmark { Attempt, Bookmark, Stage }
-import ./rules/samples { cells, my_spots }
+import ./rules/samples { best_spots, my_spots }
 import ./rules/seen { Seen }
 import ./saved { voyage_key }
 
 with test_tabs
-
-const best_spots =
-  ["G10 H8", "F4 G5 E11", "E5 F7 E4", "G8 F7 G2", "F4 F5 F6 H6", "E8 H13 D8 H5 F6"].map(cells)
 
 // The first screen, in a browser that has kept the owner's spots in five flares.
 fn open_before_sixth(stage: Stage) -> BrowserTab {

@@ -143,7 +143,7 @@ spec fn has_logged(log: Logbook, number: Int, logged: [List<Cell>]) -> Bool {
   }
 }
 
-fn restore_log(number: Int, logged: [List<Cell>]) -> Logbook? {
+pub fn restore_log(number: Int, logged: [List<Cell>]) -> Logbook? {
   claim (result is not none)
     == (logged.size <= 6 and every at in 0..logged.size { fits(number, at, logged[at]) })
   claim if result is some(log) { has_logged(log, number, logged) }

@@ -1,4 +1,5 @@
 import ./cell { Cell, floor_cells }
+import ./challenge { Challenge }
 import ./deck { Beam, Deck }
 import ./tank { Tank }
 import ./vector { Vector }
@@ -29,3 +30,25 @@ pub fn cells(names: Str) -> List<Cell> {
 // The owner's spots on voyage 4242, which score 534.
 pub const my_spots: List<List<Cell>> =
   ["H8 L6", "G5 K7 J4", "F7 F5 E9", "F7 H6 H11", "F5 H4 G4 J11", "H13 H8 G6 E3 D4"].map(cells)
+
+// These score 534 too, with a higher dose over the six flares.
+pub const other_spots: List<List<Cell>> =
+  ["G10 H8", "F4 K7 J4", "F7 F5 D7", "G8 J5 F6", "F4 J7 L4 I1", "E3 B9 K11 F9 K6"].map(cells)
+
+pub const best_spots: List<List<Cell>> =
+  ["G10 H8", "F4 G5 E11", "E5 F7 E4", "G8 F7 G2", "F4 F5 F6 H6", "E8 H13 D8 H5 F6"].map(cells)
+
+pub const comet = Challenge {
+  number: 4242,
+  name: "Comet",
+  is_practice: false,
+  is_replay: false,
+  crews: my_spots,
+}
+
+// Comet's challenge, with one flare's spots altered.
+pub fn comet_with(level_index: Size, crew: [Cell]) -> Challenge {
+  var altered = comet
+  altered.crews[level_index] = crew
+  altered
+}

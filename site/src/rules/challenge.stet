@@ -1,0 +1,24 @@
+// A finished voyage, as it's sent to a friend. Its doses and scores follow from its spots.
+import ./bookmark { Attempt }
+import ./cell { Cell }
+import ./logbook { Logbook }
+import ./name { tidy_name }
+
+// This is read from a link or from storage, so it may hold anything until it's made into a Rival.
+pub data Challenge {
+  number: Int,
+  name: Text,
+  is_practice: Bool,
+  is_replay: Bool,
+  crews: List<List<Cell>>,
+}
+
+pub fn Challenge.new(attempt: Attempt, log: Logbook, typed_name: Str) -> Challenge {
+  Challenge {
+    number: attempt.number,
+    name: tidy_name(typed_name),
+    is_practice: attempt.is_practice,
+    is_replay: attempt.is_replay,
+    crews: log.entries.map(entry => entry.round.crew),
+  }
+}

@@ -1,0 +1,25 @@
+// The sender of a challenge, whose crew the player is up against.
+import ./bookmark { restore_log }
+import ./challenge { Challenge }
+import ./logbook { Logbook }
+import ./name { tidy_name }
+
+// Other files can't read these fields, so no view can look ahead in the rival's log.
+pub type Rival { sent: Challenge, log: Logbook }
+
+// This is none if no play could have produced the challenge.
+pub fn Rival.of(sent: Challenge) -> Rival? {
+  if sent.number < 1 or sent.name != tidy_name(sent.name) { return none }
+  log = try restore_log(sent.number, sent.crews)
+  if log.is_full() { Rival { sent, log } } else { none }
+}
+
+pub fn Rival.number(self) -> Int { @sent.number }
+
+pub fn Rival.name(self) -> Text {
+  if @sent.name.is_empty() { "A friend" } else { @sent.name }
+}
+
+pub fn Rival.is_practice(self) -> Bool { @sent.is_practice }
+pub fn Rival.is_replay(self) -> Bool { @sent.is_replay }
+pub fn Rival.total_score(self) -> Int { @log.total_score() }
