@@ -1,8 +1,11 @@
 // The sender of a challenge, whose crew the player is up against.
 import ./bookmark { restore_log }
 import ./challenge { Challenge }
+import ./contest { Duel }
 import ./logbook { Logbook }
 import ./name { tidy_name }
+import ./play { Phase }
+import ./round { Round }
 
 // Other files can't read these fields, so no view can look ahead in the rival's log.
 pub type Rival { sent: Challenge, log: Logbook }
@@ -23,3 +26,11 @@ pub fn Rival.name(self) -> Text {
 pub fn Rival.is_practice(self) -> Bool { @sent.is_practice }
 pub fn Rival.is_replay(self) -> Bool { @sent.is_replay }
 pub fn Rival.total_score(self) -> Int { @log.total_score() }
+
+// The flares that have struck, in order. `phase` and `round` are those of the flare that my log is
+// waiting for, unless it's full.
+pub fn Rival.duels(self, mine: Logbook, phase: Phase, round: Round) -> List<Duel> {
+  var struck = mine.entries.map(entry => entry.round)
+  if phase == :results and not mine.is_full() { struck.push(round) }
+  List.filled_by(struck.size, at => Duel(struck[at], @log.entries[at].round))
+}

@@ -1,5 +1,6 @@
 import ./cell { Cell }
 import ./samples { best_spots, cells, comet, comet_with, my_spots }
+import ./shipyard { build_round }
 
 test "a rival's total comes from their spots, and a blank name is a friend" {
   expect Rival.of(comet).map(rival => (rival.name(), rival.total_score())) == some(("Comet", 534))
@@ -22,4 +23,13 @@ test "a challenge that no play could have produced gives no rival" {
     Challenge { ..comet, name: "a".repeat(21) },
   ]
   for sent in impossible { expect Rival.of(sent) is none }
+}
+
+test "a rival's flare is given out only once it's over for me" {
+  rival = Rival.of(comet) else panic("refused")
+  (logged, phase) = (each(0, 5), Phase.all[each(0..5)])
+  mine = restore_log(4242, best_spots[..logged]) else panic("impossible")
+  duels = rival.duels(mine, phase, build_round(4242, logged))
+  shown = duels.map(duel => duel.their_spots.map(spot => spot.cell))
+  expect shown == my_spots[..if phase == :results { logged + 1 } else { logged }]
 }
