@@ -14,6 +14,7 @@
   --water: #6fd3ff;
   --safe: #5dffb5;
   --alarm: #ff6b6b;
+  --rival: #ff5cf0;
   background: var(--space);
 }
 
@@ -220,6 +221,28 @@ button.go:active:enabled { translate: 0 3px; box-shadow: 0 1px 0 #b3770a }
 
 .replay { font-size: 0.875rem; color: var(--sun) }
 .panel button + .replay { margin-top: -0.3rem; text-align: center; text-wrap: balance }
+
+/* A name may be one long word, or have accents piled high. */
+.panel bdi { overflow-wrap: anywhere }
+.panel :has(> bdi) { overflow: clip }
+
+.challenge, .damaged { text-align: center; text-wrap: balance }
+.challenge b { color: var(--sun) }
+.damaged { color: var(--alarm) }
+
+.contest, .rival-crew {
+  padding: 0.4rem 0.75rem;
+  border-radius: var(--radius);
+  background: #0a0e2288;
+  color: var(--soft);
+  font-size: 0.85rem;
+}
+:is(.contest, .rival-crew) b { color: white }
+.contest .manner { color: var(--sun) }
+
+.rival-crew { border: 1px dashed var(--rival) }
+.rival-crew ul { display: flex; flex-wrap: wrap; gap: 0 0.9rem; padding: 0; list-style: none }
+.rival-crew li { margin: 0 }
 
 .panel > button { white-space: normal; text-wrap: balance }
 

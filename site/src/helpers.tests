@@ -1,7 +1,9 @@
 import test_tabs { BrowserTab, TestColor, becomes_true, css, open_tab, wait }
 
 import ./rules/cell { Cell }
-import ./rules/samples { my_spots }
+import ./rules/challenge { Challenge }
+import ./rules/link { query_for }
+import ./rules/samples { comet, my_spots }
 import ./rules/vector { Vector }
 
 pub const water_color = TestColor { r: 42, g: 169, b: 224, a: 255 }
@@ -107,4 +109,22 @@ pub fn open_after_flares(count: Size) -> BrowserTab {
   tab.click("Play voyage 4242")
   play_flares(tab, my_spots[..count])
   tab
+}
+
+pub fn open_challenge(sent: Challenge) -> BrowserTab {
+  tab = open_page("/?{query_for(sent)}")
+  tab.resize(390, 760)
+  tab
+}
+
+// The first briefing of voyage 4242, against Comet.
+pub fn open_against_comet() -> BrowserTab {
+  tab = open_challenge(comet)
+  tab.click("Play voyage 4242 against Comet")
+  tab
+}
+
+pub fn visit(tab: BrowserTab, address: Str) {
+  tab.visit(address)
+  tab.set_frame_rate(4)
 }

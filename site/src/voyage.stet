@@ -7,8 +7,11 @@ import widgets/toasts
 
 import ./game
 import ./rules/bookmark { Attempt, Bookmark }
+import ./rules/contest { Duel }
 import ./rules/levels { levels }
+import ./rules/link { invitation_in }
 import ./rules/logbook { Logbook }
+import ./rules/rival { Rival }
 import ./rules/shipyard { build_round, solved_example }
 import ./saved
 
@@ -20,8 +23,8 @@ pub var attempt = Attempt { number: 1, is_practice: false, is_replay: false }
 // The first screen's switch, which is only for new voyages.
 pub var wants_practice = false
 
-// The voyage that a link asks for, if it names one.
-pub live invitation = voyage_number(router.query("voyage") else "")
+// What the page's link offers.
+pub live invitation = invitation_in(router.url.cut('#').0.cut('?').1 else "")
 
 // The flare that's being played, or that's being looked at from the log.
 pub var level_index: Size = 0
@@ -35,6 +38,12 @@ pub live is_replay =
 pub var log = Logbook()
 pub live total_score = @log.total_score()
 pub live is_best_yet = @attempt.is_record and @total_score >= saved.best_total
+
+pub var rival: Rival? = none
+
+// The flares that have struck both crews, and the one of them that's on the screen.
+pub live duels: List<Duel> = @rival?.duels(@log, game.phase, game.round) else []
+pub live duel: Duel? = @duels.get(@level_index)
 
 live bookmark = Bookmark(@attempt, @log, game.phase, game.round.crew)
 
@@ -51,14 +60,16 @@ tested claim if @screen == :flare {
 tested claim if @screen == :log { game.round == @log.entries[@level_index].round }
 tested claim if @screen != :flare { game.phase == :results }
 
-fn voyage_number(text: Str) -> Int? {
-  parsed = try text.to_int()
-  if parsed >= 1 { parsed } else { none }
+// A rival is on my decks, and is shown only beside the results that I have on the screen.
+tested claim if @rival is some(rival) { rival.number() == @attempt.number and @screen != :welcome }
+
+tested claim if @duel is some(duel) {
+  game.phase == :results and duel.mine.dose == game.outcome.crew_dose
 }
 
 pub fn set_practice(is_on: Bool) { @wants_practice = is_on }
 
-pub action start(chosen: Int) {
+pub action start(chosen: Int, against: Rival? = none) {
   skip if running
 
   _ = yield_to_other_tab()
@@ -73,6 +84,7 @@ pub action start(chosen: Int) {
   if saved.bookmark is some(kept) { retire(kept) }
   @attempt = Attempt { number: chosen, is_practice: @wants_practice, is_replay: false }
   @log = Logbook()
+  @rival = against
   brief(0)
 }
 
@@ -163,6 +175,7 @@ fn go_home() {
 
 fn show_welcome() {
   @screen = :welcome
+  @rival = none
   game.show(solved_example())
 }
 

@@ -4,6 +4,7 @@ import ./helpers {
   brace, click_cell, expect_crew_in, open_briefing, open_deck, open_page, open_shutters,
 }
 import ./rules/cell { Cell }
+import ./rules/link { voyage_number }
 
 with test_tabs
 

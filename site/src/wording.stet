@@ -23,6 +23,13 @@ pub fn water_sum(layers: [Centimeters]) -> Text {
 
 expect water_sum([5, 100]) == "0.05 + 1.00 = 1.05 m"
 
+// How a voyage was played, to end a sentence. It's empty for a timed first try.
+pub fn manner(is_practice: Bool, is_replay: Bool) -> Text {
+  replay = if is_replay { ", on a replay" } else { "" }
+  pace = if is_practice { ", with no countdown" } else { "" }
+  "{replay}{pace}"
+}
+
 pub table verdict(score: Score) -> Str {
   100     => "The safest spots on the ship!"
   95..=99 => "Barely a freckle."

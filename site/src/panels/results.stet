@@ -6,6 +6,7 @@ import ../game
 import ../rules/comparison { Comparison, Spot, compare }
 import ../voyage
 import ../wording { units, verdict }
+import ./contest { FlareWinner, RivalCrew }
 import ./legend { Legend }
 import ./portrait { Portrait }
 import ./probe { Probe }
@@ -20,10 +21,12 @@ pub view Results() {
     <div><dt>"Best possible"</dt><dd>{units(game.outcome.best_dose)}</dd></div>
     <div><dt>"Score"</dt><dd>"{game.outcome.score}"</dd></div>
   </dl>
+  <FlareWinner/>
   <button class="go" on.click={voyage.go_on()}>
     if voyage.is_last_flare { "Finish the voyage" } else { "Next flare" }
   </button>
   <Comparisons/>
+  <RivalCrew/>
   <Probe/>
   <Legend/>
 }

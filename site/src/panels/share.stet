@@ -4,6 +4,7 @@ import widgets/toasts
 
 import ../rules/levels { top_total }
 import ../voyage
+import ../wording { manner }
 
 pub view ShareButton() {
   <button on.click={await copy_challenge()}>
@@ -13,9 +14,8 @@ pub view ShareButton() {
 
 fn copy_challenge() {
   link = "{window.location.origin}{window.location.pathname}?voyage={voyage.attempt.number}"
-  pace = if voyage.attempt.is_practice { ", with no countdown" } else { "" }
-  replay = if voyage.is_replay { ", on a replay" } else { "" }
-  boast = "I scored {voyage.total_score} of {top_total} in Safest Spot on the Ship{replay}{pace}."
+  how = manner(voyage.attempt.is_practice, voyage.is_replay)
+  boast = "I scored {voyage.total_score} of {top_total} in Safest Spot on the Ship{how}."
   if await Clipboard.write("{boast} Try the same decks: {link}") {
     toasts.show("Copied your score, and a link to these decks.", kind: :success)
   } else {

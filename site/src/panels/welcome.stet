@@ -1,7 +1,9 @@
 // The first screen. The deck beside it is already solved, so that it explains the game.
 import ../rules/levels { top_total }
+import ../rules/rival { Rival }
 import ../saved
 import ../voyage
+import ../wording { manner }
 import ./legend { Legend }
 import ./probe { Probe }
 
@@ -25,14 +27,19 @@ pub view Welcome() {
       "Continue voyage {kept.attempt.number} at flare {kept.logged.size + 1}"
     </button>
   }
-  if voyage.invitation is some(number) {
-    <button class.go={not @can_continue} on.click={voyage.start(number)}>
-      "Play voyage {number}"
-    </button>
-    <ReplayNote number={number} name="Voyage {number}"/>
+  match voyage.invitation {
+    :nothing => {}
+    :voyage(number) => <LinkedVoyage number={number} is_main={not @can_continue}/>
+    :challenge(rival) => <ChallengeOffer rival={rival} is_main={not @can_continue}/>
+    :damaged(surviving) => {
+      <p class="damaged">"This challenge is damaged. Ask your friend to send it again."</p>
+      if surviving is some(number) {
+        <LinkedVoyage number={number} is_main={not @can_continue}/>
+      }
+    }
   }
   <button
-    class.go={not @can_continue and voyage.invitation is none}
+    class.go={not @can_continue and voyage.invitation is :nothing | :damaged(none)}
     on.click={voyage.start_todays()}
   >
     "Play today's voyage"
@@ -56,6 +63,24 @@ pub view Welcome() {
   }
   <Probe/>
   <Legend/>
+}
+
+view LinkedVoyage(number: Int, is_main: Bool) {
+  <button class.go={is_main} on.click={voyage.start(number)}>"Play voyage {number}"</button>
+  <ReplayNote number={number} name="Voyage {number}"/>
+}
+
+view ChallengeOffer(rival: Rival, is_main: Bool) {
+  number = rival.number()
+
+  <p class="challenge">
+    <bdi>{rival.name()}</bdi> " scored " <b>"{rival.total_score()}"</b>
+    " of {top_total}{manner(rival.is_practice(), rival.is_replay())}."
+  </p>
+  <button class.go={is_main} on.click={voyage.start(number, against: rival)}>
+    <span>"Play voyage {number} against " <bdi>{rival.name()}</bdi></span>
+  </button>
+  <ReplayNote number={number} name="Voyage {number}"/>
 }
 
 view ReplayNote(number: Int, name: Str) {

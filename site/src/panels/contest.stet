@@ -1,0 +1,73 @@
+// How the player stands against the rival. With no rival, these views draw nothing.
+import ../cast { character }
+import ../rules/contest { Standing }
+import ../rules/rival { Rival }
+import ../voyage
+import ../wording { units }
+
+// Who won the flare on the screen, and both totals up to it.
+pub view FlareWinner() {
+  rival = voyage.rival else return
+  duel = voyage.duel else return
+  standing = Standing(voyage.duels[..voyage.level_index + 1])
+  (my_dose, their_dose) = (units(duel.mine.dose), units(duel.theirs.dose))
+  (mine, theirs) = (standing.mine.score, standing.theirs.score)
+
+  <div class="contest flare-winner" role="status">
+    <p>
+      match duel.winner() {
+        :me => { <b>"You win the flare"</b> ", by {my_dose} to {their_dose}." }
+        :rival => {
+          <b><bdi>{rival.name()}</bdi> " wins the flare"</b> ", by {their_dose} to {my_dose}."
+        }
+        :neither => { <b>"The flare is a draw"</b> ", at {my_dose} each." }
+      }
+    </p>
+    <p>
+      match standing.leader() {
+        :me => "So far, you lead by {mine} to {theirs}."
+        :rival => {
+          "So far, " <bdi>{rival.name()}</bdi> " leads by {theirs} to {mine}."
+        }
+        :neither => "So far, it's {mine} each."
+      }
+    </p>
+    <Manners rival={rival}/>
+  </div>
+}
+
+// This goes wherever a winner is named.
+view Manners(rival: Rival) {
+  <Manner name="You" is_practice={voyage.attempt.is_practice} is_replay={voyage.is_replay}/>
+  <Manner name={rival.name()} is_practice={rival.is_practice()} is_replay={rival.is_replay()}/>
+}
+
+view Manner(name: Str, is_practice: Bool, is_replay: Bool) {
+  how = advantage(is_practice, is_replay) else return
+
+  <p class="manner"><bdi>{name}</bdi> " played {how}."</p>
+}
+
+table advantage(is_practice: Bool, is_replay: Bool) -> Str? {
+  false | false => none
+  true  | false => "in practice, with no countdown"
+  false | true  => "on a replay"
+  true  | true  => "on a replay, in practice with no countdown"
+}
+
+pub view RivalCrew() {
+  rival = voyage.rival else return
+  duel = voyage.duel else return
+
+  <section class="rival-crew" aria-label="The rival's crew">
+    <p>
+      <bdi>{rival.name()}</bdi> "'s crew: dose " <b>{units(duel.theirs.dose)}</b>
+      ", score " <b>"{duel.theirs.score}"</b>
+    </p>
+    <ul>
+      for member, spot in duel.their_spots key member {
+        <li>"{character(member).label} {spot.cell.name()} " <b>{units(spot.dose)}</b></li>
+      }
+    </ul>
+  </section>
+}
