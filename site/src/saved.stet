@@ -1,8 +1,11 @@
 // What the browser remembers between visits.
+import format { Flat }
 import json { Json }
 import storage
 
 import ./rules/bookmark { Bookmark }
+import ./rules/challenge { Challenge }
+import ./rules/rival { Rival }
 import ./rules/seen { Seen }
 
 data Saved { best_total: u16 = 0, is_muted: Bool = false }
@@ -29,8 +32,14 @@ pub fn set_muted(is_on: Bool) { @slot.change(it => it.is_muted = is_on) }
 // which would go on showing a move that the browser had refused to store.
 pub const voyage_key = "safest-spot-voyage"
 
-// The voyage that the browser is keeping.
+// The rival is stored beside the bookmark's fields, so the two change at once. The bookmark is read
+// by itself, so it comes back whatever has happened to the rival.
+data Kept { bookmark: Flat<Bookmark>, rival: Challenge? = none }
+Kept is Json { is_saved = true }
+
+// The voyage that the browser is keeping, and its rival.
 pub var bookmark = if_possible(stored_bookmark())
+pub var rival = rival_in(@bookmark, stored_challenge())
 
 fn if_possible(stored: Bookmark?) -> Bookmark? {
   if (try stored).restore() is none { none } else { stored }
@@ -40,21 +49,32 @@ fn stored_bookmark() -> Bookmark? {
   json.try_decode<Bookmark>(try Storage.get(:local, voyage_key))
 }
 
-// Reads the kept voyage again, and returns true if another tab had changed it.
-pub fn catch_up() -> Bool {
-  stored = stored_bookmark()
-  if stored == @bookmark { return false }
-  known = replace(edit @bookmark, if_possible(stored))
-  @bookmark != known
+fn rival_in(voyage: Bookmark?, stored: Challenge?) -> Rival? {
+  challenge = try stored
+  if challenge.number == (try voyage).attempt.number { Rival.of(challenge) } else { none }
 }
 
-pub fn keep(latest: Bookmark) {
-  if @bookmark == latest { return }
-  if Storage.set(:local, voyage_key, json.encode(latest)) {
-    @bookmark = latest
-  } else {
+fn stored_challenge() -> Challenge? {
+  json.try_decode<Kept>(try Storage.get(:local, voyage_key))?.rival
+}
+
+// Reads the kept voyage again, and returns true if another tab had changed it.
+pub fn catch_up() -> Bool {
+  (stored, challenge) = (stored_bookmark(), stored_challenge())
+  if stored == @bookmark and challenge == @rival?.challenge() { return false }
+  known = replace(edit @bookmark, if_possible(stored))
+  known_rival = replace(edit @rival, rival_in(@bookmark, challenge))
+  @bookmark != known or @rival != known_rival
+}
+
+pub fn keep(latest: Bookmark, against: Rival?) {
+  if @bookmark == latest and @rival == against { return }
+  kept = Kept { bookmark: Flat(latest), rival: against?.challenge() }
+  if Storage.set(:local, voyage_key, json.encode(kept)) {
+    (@bookmark, @rival) = (latest, against)
+  } else if @bookmark != latest {
     // Continuing from an older bookmark would give a second look at a flare.
-    if Storage.set(:local, voyage_key, none) { @bookmark = none }
+    if Storage.set(:local, voyage_key, none) { (@bookmark, @rival) = (none, none) }
   }
 }
 

@@ -69,7 +69,7 @@ tested claim if @duel is some(duel) {
 
 pub fn set_practice(is_on: Bool) { @wants_practice = is_on }
 
-pub action start(chosen: Int, against: Rival? = none) {
+pub action start(chosen: Int, take against: Rival? = none) {
   skip if running
 
   _ = yield_to_other_tab()
@@ -104,16 +104,21 @@ pub fn todays_number() -> Int {
 pub fn start_todays() { start(todays_number()) }
 pub fn start_random() { start(1 + Random.below(999_999)) }
 
-// Continues the kept voyage, or opens its log if it's finished.
-pub fn resume() {
+// Continues the kept voyage, or opens its log if it's finished. A newcomer replaces its rival.
+pub fn resume(take newcomer: Rival? = none) {
   _ = yield_to_other_tab()
   kept = saved.bookmark else return
+
+  // Another tab may have replaced the voyage since the offer was drawn.
+  if newcomer is some(other) and other.number() != kept.attempt.number { return }
   restored = kept.restore() else panic("a kept voyage can be restored")
   @attempt = kept.attempt
   @log = restored.log
+  @rival = newcomer else saved.rival
   @screen = if @log.is_full() { :log } else { :flare }
   @level_index = min(@log.entries.size, levels.size - 1)
   game.resume(restored.play, start: build_round(@attempt.number, @level_index).crew)
+  if newcomer is not none { keep(@bookmark) }
 }
 
 task keep_each_move {
@@ -126,7 +131,7 @@ task keep_each_move {
 fn keep(latest: Bookmark) {
   if yield_to_other_tab() { return }
   if save_any_record(latest) { @attempt.is_record = true }
-  saved.keep(Bookmark { ..latest, attempt: @attempt })
+  saved.keep(Bookmark { ..latest, attempt: @attempt }, @rival)
 }
 
 fn save_any_record(voyage: Bookmark) -> Bool {

@@ -77,6 +77,16 @@ view ChallengeOffer(rival: Rival, is_main: Bool) {
     <bdi>{rival.name()}</bdi> " scored " <b>"{rival.total_score()}"</b>
     " of {top_total}{manner(rival.is_practice(), rival.is_replay())}."
   </p>
+  if saved.bookmark is some(kept) and kept.attempt.number == number {
+    <button on.click={voyage.resume(newcomer: rival)}>
+      <span>
+        "Bring " <bdi>{rival.name()}</bdi> " into your voyage"
+        if saved.rival is some(earlier) and earlier != rival {
+          ", in place of " <bdi>{earlier.name()}</bdi>
+        }
+      </span>
+    </button>
+  }
   <button class.go={is_main} on.click={voyage.start(number, against: rival)}>
     <span>"Play voyage {number} against " <bdi>{rival.name()}</bdi></span>
   </button>

@@ -1,4 +1,6 @@
 // A finished voyage, as it's sent to a friend. Its doses and scores follow from its spots.
+import json { Json }
+
 import ./bookmark { Attempt }
 import ./cell { Cell }
 import ./logbook { Logbook }
@@ -12,6 +14,8 @@ pub data Challenge {
   is_replay: Bool,
   crews: List<List<Cell>>,
 }
+
+pub Challenge is Json
 
 pub fn Challenge.new(attempt: Attempt, log: Logbook, typed_name: Str) -> Challenge {
   Challenge {

@@ -27,6 +27,9 @@ pub fn Rival.is_practice(self) -> Bool { @sent.is_practice }
 pub fn Rival.is_replay(self) -> Bool { @sent.is_replay }
 pub fn Rival.total_score(self) -> Int { @log.total_score() }
 
+// This has every spot, so it's only for keeping the rival in storage.
+pub fn Rival.challenge(self) -> Challenge { @sent }
+
 // The flares that have struck, in order. `phase` and `round` are those of the flare that my log is
 // waiting for, unless it's full.
 pub fn Rival.duels(self, mine: Logbook, phase: Phase, round: Round) -> List<Duel> {
