@@ -222,9 +222,19 @@ button.go:active:enabled { translate: 0 3px; box-shadow: 0 1px 0 #b3770a }
 .replay { font-size: 0.875rem; color: var(--sun) }
 .panel button + .replay { margin-top: -0.3rem; text-align: center; text-wrap: balance }
 
-/* A name may be one long word, or have accents piled high. */
-.panel bdi { overflow-wrap: anywhere }
+/* A link is one long word. A name may be too, or have accents piled high. */
+.toast, .panel bdi { overflow-wrap: anywhere }
 .panel :has(> bdi) { overflow: clip }
+
+.signature {
+  grid-template-columns: auto minmax(0, 1fr);
+  align-items: center;
+  gap: 0.6rem;
+  color: var(--soft);
+  font-size: 0.875rem;
+}
+.signature input { border-color: #56628f; background: #0a0e2288 }
+.signature input::placeholder { font-size: 0.8rem }
 
 .challenge, .damaged { text-align: center; text-wrap: balance }
 .challenge b { color: var(--sun) }

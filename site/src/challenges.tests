@@ -1,7 +1,9 @@
 // Opening a challenge, and sending one.
 import test_tabs { css }
 
-import ./helpers { open_after_flares, open_challenge, play_flare, visit }
+import ./helpers {
+  copy_link, open_after_flares, open_challenge, open_link, play_flare, reload, store_voyage, visit,
+}
 import ./rules/challenge { Challenge }
 import ./rules/link { query_for }
 import ./rules/samples { cells, comet, comet_with, my_spots }
@@ -61,4 +63,23 @@ test "a voyage that isn't started from the challenge has no rival" {
 
   play_flare(tab, [])
   expect tab.count(css(".contest, .rival-crew")) == 0
+}
+
+test "the log's challenge has my spots and my name, which is tidied and remembered" {
+  set_time_limit(3m)
+  tab = open_link()
+  tab.store(:local, "safest-spot", `{"best_total":321}`)
+  store_voyage(tab, my_spots, :finished)
+  tab.click("Open the log of voyage 4242")
+  expect copy_link(tab) == "/?{query_for(Challenge { ..comet, name: "" })}"
+  tab.type("Your name", "Commander Halley Hale-Bopp")
+  expect copy_link(tab) == "/?{query_for(Challenge { ..comet, name: "Commander Halley Hal" })}"
+  expect tab.value("Your name") == "Commander Halley Hal"
+
+  tab.type("Your name", " Comet ")
+  expect tab.value("Your name") == " Comet "
+  reload(tab)
+  expect tab.is_visible("Your best voyage: 321 of 600")
+  tab.click("Open the log of voyage 4242")
+  expect tab.value("Your name") == "Comet" and copy_link(tab) == "/?{query_for(comet)}"
 }

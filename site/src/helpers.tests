@@ -1,10 +1,13 @@
+import json
 import test_tabs { BrowserTab, TestColor, becomes_true, css, open_tab, wait }
 
+import ./rules/bookmark { Attempt, Bookmark, Stage }
 import ./rules/cell { Cell }
 import ./rules/challenge { Challenge }
 import ./rules/link { query_for }
 import ./rules/samples { comet, my_spots }
 import ./rules/vector { Vector }
+import ./saved { voyage_key }
 
 pub const water_color = TestColor { r: 42, g: 169, b: 224, a: 255 }
 
@@ -127,4 +130,16 @@ pub fn open_against_comet() -> BrowserTab {
 pub fn visit(tab: BrowserTab, address: Str) {
   tab.visit(address)
   tab.set_frame_rate(4)
+}
+
+// Keeps a timed first try at voyage 4242, without taking the time to play it.
+pub fn store_voyage(tab: BrowserTab, logged: [List<Cell>], stage: Stage) {
+  attempt = Attempt { number: 4242, is_practice: false, is_replay: false }
+  tab.store(:local, voyage_key, json.encode(Bookmark { attempt, logged, stage }))
+}
+
+// Copies the log's challenge, and returns its link's path and query.
+pub fn copy_link(tab: BrowserTab) -> Text {
+  tab.click("Copy a challenge for a friend")
+  "/{(tab.copied() else "").cut_last('/').1 else ""}"
 }

@@ -5,16 +5,18 @@ import storage
 
 import ./rules/bookmark { Bookmark }
 import ./rules/challenge { Challenge }
+import ./rules/name { tidy_name }
 import ./rules/rival { Rival }
 import ./rules/seen { Seen }
 
-data Saved { best_total: u16 = 0, is_muted: Bool = false }
+data Saved { best_total: u16 = 0, is_muted: Bool = false, name: Text = "" }
 Saved is Json
 
 live slot = storage.slot("safest-spot", Saved {})
 
 pub live best_total = @slot.value.best_total
 pub live is_muted = @slot.value.is_muted
+pub live name = @slot.value.name
 
 // Returns true if this beats the newest saved total, which this tab may not have heard of yet.
 pub fn record_total(total: u16) -> Bool {
@@ -27,6 +29,7 @@ pub fn record_total(total: u16) -> Bool {
 }
 
 pub fn set_muted(is_on: Bool) { @slot.change(it => it.is_muted = is_on) }
+pub fn set_name(typed: Str) { @slot.change(it => it.name = tidy_name(typed)) }
 
 // The voyage has a key of its own, so that damage to it harms nothing else. It isn't in a slot,
 // which would go on showing a move that the browser had refused to store.

@@ -38,7 +38,8 @@ test "a whole voyage ends in a log of its six flares" {
   tab.click("Copy a challenge for a friend")
   challenge = tab.copied() else ""
   expect challenge.starts_with("I scored 490 of 600 in Safest Spot on the Ship. Try")
-  expect challenge.ends_with("/?voyage=1")
+  expect challenge.contains("/?voyage=1&rival=")
+  expect invitation_in(challenge.cut('?').1 else "") is :challenge(me) and me.total_score() == 490
 
   tab.click("First Light")
   expect_crew_in(tab, opening_spots)
@@ -137,7 +138,7 @@ test "a friend's link gives the same six decks, in another browser and on anothe
   friend.resize(390, 760)
   friend.visit("/{query}")
   friend.set_frame_rate(4)
-  friend.click("Play voyage 20270301")
+  friend.click("Play voyage 20270301 against A friend")
   expect sit_out(friend) == flares
 }
 

@@ -7,7 +7,7 @@ import ../rules/score { Score }
 import ../voyage
 import ../wording { rank_title }
 import ./probe { Probe }
-import ./share { ShareButton }
+import ./share { Share }
 import ./stars { Stars }
 
 pub data Line { level_index: Size, score: Score }
@@ -28,7 +28,7 @@ pub view ShipsLog() {
   <Flares/>
   <Probe/>
   <button class="go" on.click={voyage.start_random()}>"Play another voyage"</button>
-  <ShareButton/>
+  <Share/>
 }
 
 view Flares() {
