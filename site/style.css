@@ -203,6 +203,17 @@ button.go:active:enabled { translate: 0 3px; box-shadow: 0 1px 0 #b3770a }
   text-decoration: none;
 }
 
+.flares :is(th:first-child, th:first-child *, button.link) { height: auto; white-space: normal; text-align: start }
+.flares bdi {
+  display: block;
+  width: fit-content;
+  max-width: 4rem;
+  overflow: clip;
+  color: var(--rival);
+  text-overflow: ellipsis;
+  white-space: nowrap;
+}
+
 .total { color: var(--soft); line-height: 1 }
 .total b { color: var(--sun); font-size: 3rem }
 

@@ -1,6 +1,6 @@
 // How the player stands against the rival. With no rival, these views draw nothing.
 import ../cast { character }
-import ../rules/contest { Standing }
+import ../rules/contest { Standing, Tally }
 import ../rules/rival { Rival }
 import ../voyage
 import ../wording { units }
@@ -34,6 +34,36 @@ pub view FlareWinner() {
     </p>
     <Manners rival={rival}/>
   </div>
+}
+
+// Who won the voyage, and why.
+pub view VoyageWinner() {
+  rival = voyage.rival else return
+  standing = Standing(voyage.duels)
+
+  <div class="contest voyage-winner">
+    <p>
+      match standing.winner() {
+        :me => {
+          <b>"You win the voyage"</b> " on {margin(standing.mine, standing.theirs)}."
+        }
+        :rival => {
+          <b><bdi>{rival.name()}</bdi> " wins the voyage"</b>
+          " on {margin(standing.theirs, standing.mine)}."
+        }
+        :neither => {
+          <b>"The voyage is a draw"</b>
+          ", at {standing.mine.score} each and a dose of {units(standing.mine.dose)} each."
+        }
+      }
+    </p>
+    <Manners rival={rival}/>
+  </div>
+}
+
+fn margin(winner: Tally, loser: Tally) -> Text {
+  if winner.score != loser.score { return "total score, by {winner.score} to {loser.score}" }
+  "dose, by {units(winner.dose)} to {units(loser.dose)}, at {winner.score} each"
 }
 
 // This goes wherever a winner is named.

@@ -9,6 +9,7 @@ import ../wording { rank_title }
 import ./probe { Probe }
 import ./share { Share }
 import ./stars { Stars }
+import ./contest
 
 pub data Line { level_index: Size, score: Score }
 pub Line is Fields
@@ -25,6 +26,7 @@ pub view ShipsLog() {
     if voyage.is_best_yet { <span class="badge success end">"Your best yet"</span> }
     if voyage.is_replay { <span class="badge warning end">"A replay: no record"</span> }
   </div>
+  <contest.VoyageWinner/>
   <Flares/>
   <Probe/>
   <button class="go" on.click={voyage.start_random()}>"Play another voyage"</button>
@@ -34,22 +36,45 @@ pub view ShipsLog() {
 view Flares() {
   live lines =
     voyage.log.entries.map(entry => Line { level_index: entry.level_index, score: entry.score })
-  live columns = [
-    data_table.column("flare", "Look back at a flare", has_data: false),
-    data_table.column("stars", "Stars", has_data: false),
-    data_table.column("score", "Score", sortable: false),
-  ]
+  live columns = log_columns(has_rival: voyage.rival is not none)
   live table = data_table.table(@lines, line => "{line.level_index}", @columns)
 
-  <data_table.Table table={@table} label="Ship's log" cards={false} class="ledger">
+  <data_table.Table table={@table} label="Ship's log" cards={false} class="ledger flares">
     view cell(line, field) {
       match field {
         "flare" => <ReviewButton index={line.level_index}/>
         "stars" => <Stars score={line.score}/>
+        "rival" => <RivalScore index={line.level_index}/>
+        "winner" => <WinnerName index={line.level_index}/>
         else => "{line.score}"
       }
     }
   </data_table.Table>
+}
+
+fn log_columns(has_rival: Bool) -> List<data_table.Column> {
+  [
+    data_table.column("flare", "Look back at a flare", has_data: false),
+    data_table.column("stars", "Stars", hidden: has_rival, has_data: false),
+    data_table.column("score", if has_rival { "You" } else { "Score" }, sortable: false),
+    data_table.column("rival", "Rival", hidden: not has_rival, numeric: true, has_data: false),
+    data_table.column("winner", "Winner", hidden: not has_rival, has_data: false),
+  ]
+}
+
+view RivalScore(index: Size) {
+  if voyage.duels.get(index) is some(duel) { "{duel.theirs.score}" }
+}
+
+view WinnerName(index: Size) {
+  rival = voyage.rival else return
+  duel = voyage.duels.get(index) else return
+
+  match duel.winner() {
+    :me => "You"
+    :rival => <bdi>{rival.name()}</bdi>
+    :neither => "Draw"
+  }
 }
 
 view ReviewButton(index: Size) {

@@ -1,0 +1,86 @@
+// The figures here are the owner's, for voyage 4242.
+import test_tabs { BrowserTab, css, open_blank_tab }
+
+import ../helpers {
+  continue_at, copy_link, open_after_flares, open_against_comet, play_flare, play_flares, visit,
+}
+import ../rules/samples { best_spots, cells, my_spots, other_spots }
+
+with test_tabs
+
+fn column(tab: BrowserTab, number: Int) -> Text {
+  tab.texts(css(".flares tbody tr > :nth-child({number})")).join(" ")
+}
+
+fn verdict(tab: BrowserTab) -> List<Text> { tab.texts(css(".voyage-winner p")) }
+
+test "a rival continues without the link, wins on dose at equal totals, and leaves me my record" {
+  set_time_limit(10m)
+  tab = open_against_comet()
+  play_flares(tab, other_spots[..3])
+  visit(tab, "/")
+  continue_at(tab, 4)
+  play_flares(tab, other_spots[3..4])
+  play_flare(tab, other_spots[4])
+  expect tab.is_visible("So far, you lead by 469 to 448.")
+  tab.click("Next flare")
+  play_flares(tab, other_spots[5..])
+  expect column(tab, 2) == "100 95 90 97 87 65" and column(tab, 3) == "94 95 90 90 79 86"
+  expect column(tab, 4) == "You Draw You You You Comet"
+  expect verdict(tab) == ["Comet wins the voyage on dose, by 675.4 to 691.2, at 534 each."]
+  expect tab.texts(css(".total, .badge")) == ["534 of 600", "Your best yet"]
+
+  tab.click("Play another voyage")
+  play_flare(tab, [])
+  expect tab.count(css(".contest, .rival-crew")) == 0
+}
+
+test "the same tiles draw every flare and the voyage" {
+  set_time_limit(10m)
+  tab = open_against_comet()
+  play_flares(tab, [cells("L6 H8")] + my_spots[1..])
+  expect column(tab, 4) == "Draw Draw Draw Draw Draw Draw"
+  expect verdict(tab) == ["The voyage is a draw, at 534 each and a dose of 675.4 each."]
+}
+
+test "winning five flares doesn't beat a higher total, and the rival's total isn't my record" {
+  set_time_limit(10m)
+  tab = open_against_comet()
+  play_flares(tab, best_spots[..5] + [[]])
+  expect column(tab, 4) == "You You You You You Comet"
+  expect verdict(tab) == ["Comet wins the voyage on total score, by 534 to 500."]
+  tab.click("Back to the start")
+  expect tab.is_visible("Your best voyage: 500 of 600")
+}
+
+test "a friend's answer to my challenge can be brought into my finished voyage" {
+  set_time_limit(10m)
+  mine = open_after_flares(6)
+  mine.type("Your name", "Comet")
+  link = copy_link(mine)
+  mine.hide()
+
+  friend = open_blank_tab(browser: "phone")
+  friend.resize(390, 760)
+  visit(friend, link)
+  friend.click("Practice with no countdown")
+  friend.click("Play voyage 4242 against Comet")
+  play_flares(friend, other_spots)
+  friend.type("Your name", "  <b>Зоя & 星  ")
+  answer = copy_link(friend)
+  friend.close()
+
+  mine.show()
+  visit(mine, answer)
+  mine.click("Bring <b>Зоя & 星 into your voyage")
+  for _ in 0..2 {
+    expect column(mine, 3) == "100 95 90 97 87 65"
+    expect verdict(mine) == [
+      "You win the voyage on dose, by 675.4 to 691.2, at 534 each.",
+      "<b>Зоя & 星 played in practice, with no countdown.",
+    ]
+    expect mine.texts(css(".badge")) == ["Your best yet"] and mine.value("Your name") == "Comet"
+    visit(mine, "/")
+    mine.click("Open the log of voyage 4242")
+  }
+}
