@@ -14,6 +14,7 @@ import ./paint/shutters
 import ./rules/tracks { tracks_of }
 
 live beam_tracks = game.deck.beams.map(beam => tracks_of(game.deck, beam))
+live vacant_doses = game.cell_doses.filter(((cell, _)) => not game.round.crew.has(cell))
 var exposure_map: OffscreenCanvas? = none
 
 task paint_exposure_map {
@@ -47,6 +48,7 @@ fn draw_hiding(pen: Pen, time: F64) {
   ship.draw_tiles(pen, game.free_cells)
   particles.draw_drift(pen, @beam_tracks, time)
   draw_tanks_and_beams(pen, time)
+  draw_rays(pen)
   draw_cursor(pen)
   draw_crew(pen, time)
 }
@@ -55,6 +57,7 @@ fn draw_strike(pen: Pen, time: F64) {
   ship.draw_tiles(pen, game.free_cells)
   pen.global_alpha = game.progress
   draw_exposure(pen)
+  for (cell, dose) in @vacant_doses { heat.draw_name_and_dose(pen, cell, dose) }
   pen.global_alpha = 1
   draw_tanks_and_beams(pen, time)
   particles.draw_storm(pen, @beam_tracks, time * 13.0, (game.progress * pi).sin())
@@ -64,16 +67,22 @@ fn draw_strike(pen: Pen, time: F64) {
 fn draw_results(pen: Pen, time: F64) {
   draw_exposure(pen)
   draw_tanks_and_beams(pen, time)
-  draw_cursor(pen)
+  draw_rays(pen)
   if game.cursor is some(cell) { flare.draw_wet_stretches(pen, game.deck, cell.center()) }
+  for (cell, dose) in @vacant_doses { heat.draw_halos(pen, cell, dose) }
+  draw_cursor(pen)
   for cell in game.outcome.best { heat.draw_best_frame(pen, cell) }
   draw_crew(pen, time)
   for index, cell in game.outcome.best { heat.draw_best_rank(pen, cell, index + 1) }
+  for cell in game.round.crew { heat.draw_name_tag(pen, cell) }
+
+  // The doses come last, so that nothing hides them.
+  for (cell, dose) in @vacant_doses { heat.draw_name_and_dose(pen, cell, dose) }
 }
 
 fn draw_exposure(pen: Pen) {
   if @exposure_map is some(map) { heat.draw_map(pen, map) }
-  for (cell, dose) in game.cell_doses { heat.draw_dose(pen, cell, dose) }
+  for (cell, dose) in game.cell_doses { heat.draw_tile_edge(pen, cell, dose) }
 }
 
 fn draw_tanks_and_beams(pen: Pen, time: F64) {
@@ -81,10 +90,14 @@ fn draw_tanks_and_beams(pen: Pen, time: F64) {
   flare.draw_beam_signs(pen, game.deck.beams, time)
 }
 
+fn draw_rays(pen: Pen) {
+  cell = game.cursor else return
+  if game.deck.is_free(cell) { flare.draw_sight_lines(pen, game.deck.beams, cell.center()) }
+}
+
 fn draw_cursor(pen: Pen) {
   cell = game.cursor else return
   is_free = game.deck.is_free(cell)
-  if is_free { flare.draw_sight_lines(pen, game.deck.beams, cell.center()) }
   ship.trace_tile(pen, cell)
   stroke(pen, if is_free { "white" } else { "rgb(255 255 255 / 0.4)" }, 0.07)
 }

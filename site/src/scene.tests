@@ -4,6 +4,7 @@ import ./helpers { brace, color_at, open_deck, open_page, open_shutters, point_a
 import ./lettering { Stencil, Ink, Sign, read_number }
 import ./rules/cell { Cell }
 import ./rules/round { Round }
+import ./rules/samples
 import ./rules/shipyard
 import ./rules/tank { Tank }
 import ./rules/vector { Vector }
@@ -71,6 +72,15 @@ fn cells_in_view(round: Round, probe: Cell) -> List<Cell> {
   })
 }
 
+// Where the map shows: beside a short name, or else below the tile if nothing is drawn there.
+fn bare_spot(round: Round, best_spots: [Cell], cell: Cell) -> Vector? {
+  is_short = cell.name().size == 2
+  below = Cell(cell.column, cell.row + 1)
+  if not is_short and (best_spots.has(cell) or (best_spots + round.crew).has(below)) { return none }
+  spot = cell.center().plus(if is_short { Vector(-0.325, -0.22) } else { Vector(0.0, 0.5) })
+  if round.deck.tanks.all(tank => tank.clearance(spot) > 0.1) { spot } else { none }
+}
+
 // Checks the map and the frames against this round, and returns the doses that it read.
 fn expect_map(tab: BrowserTab, round: Round, cells: [Cell]) -> List<Int> {
   best_spots = round.outcome().best
@@ -78,10 +88,10 @@ fn expect_map(tab: BrowserTab, round: Round, cells: [Cell]) -> List<Int> {
     expect (color_at(tab, left_edge(cell)) == mint) == best_spots.has(cell)
   }
 
-  // This looks just below each number. It skips a shadow's edge, where one pixel matters too much.
+  // This skips a shadow's edge, where one pixel matters too much.
   var checked = List<Int>()
   for cell in cells {
-    spot = cell.center().plus(Vector(0.0, 0.25))
+    spot = bare_spot(round, best_spots, cell) else continue
     dose = round.deck.dose_at(spot)
     around = [0.0, 90.0, 180.0, 270.0].map(bearing => spot.plus(Vector.toward(bearing).times(0.07)))
     if around.any(near => (round.deck.dose_at(near) - dose).abs() > 30) { continue }
@@ -102,7 +112,13 @@ test "the reveal paints the deck by its doses, and frames the best spots" {
 
 fn dose_sign(round: Round, cell: Cell) -> Sign {
   ink = if round.deck.dose(cell) > 600 { black } else { white }
-  Sign { center: cell.center(), height: 0.36, width: 0.68, ink }
+  height = if round.deck.dose(cell) >= 995 { 0.43 } else { 0.54 }
+  Sign {
+    center: cell.center().plus(Vector(0.0, 0.15)),
+    height,
+    width: if height < 0.5 { 0.84 } else { 0.7 },
+    ink,
+  }
 }
 
 // Sits out the first flare, and samples the last digits of its 70, 71, 72, 63, 64, 65, 76, 67, 78
@@ -125,8 +141,8 @@ fn expect_numbers(tab: BrowserTab, digits: [Stencil], round: Round, cells: [Cell
   }
 
   for index, cell in round.outcome().best {
-    corner = cell.center().plus(Vector(0.44, -0.44))
-    sign = Sign { center: corner, height: 0.32, width: 0.32, ink: black }
+    corner = cell.center().plus(Vector(0.5, -0.46))
+    sign = Sign { center: corner, height: 0.32, width: 0.26, ink: black }
     expect read_number(tab, digits, sign) == "{index + 1}"
   }
 
@@ -141,9 +157,46 @@ test "every free cell has its dose written on it, and each best spot its rank" {
   set_time_limit(5m)
   tab = open_deck()
   digits = learn_digits(tab)
-  cells = cells_in_view(first, Cell(4, -5))
-  expect cells.size == 71 - 2
+  cells = first.deck.free_cells().filter(cell => not first.crew.has(cell))
+
+  // The probe's rays cross several of these doses.
+  point_at(tab, Cell(-4, 0))
+  wait(250ms)
+  expect cells.size == 71 - 2 and cells_in_view(first, Cell(-4, 0)).size <= cells.size - 5
   expect_numbers(tab, digits, first, cells)
+}
+
+test "a tile has its name in bright letters during the warning, and above its dose afterward" {
+  set_time_limit(5m)
+  tab = open_deck()
+  digits = learn_digits(tab)
+
+  // There are no stencils of letters, so this skips the first character.
+  (tiles, rows) = (samples.cells("C2 D5 E8 H8"), ["2", "5", "8", "8"])
+  for at, cell in tiles {
+    center = cell.center().plus(Vector(0.0, -0.25))
+    sign = Sign { ..dose_sign(first, cell), center, height: 0.3, width: 0.5 }
+    expect read_number(tab, digits, sign)[1..] == rows[at]
+  }
+
+  // Bolt is standing in K7.
+  tag = Sign { center: Vector(4.0, 0.47), height: 0.28, width: 0.44, ink: white }
+  expect read_number(tab, digits, tag)[1..] == "7"
+
+  for label in ["Back to the start", "Play voyage 1", "Replace it"] { tab.click(label) }
+  open_shutters(tab)
+  point_at(tab, first.crew[0])
+  wait(250ms)
+  for at, cell in tiles {
+    sign = Sign {
+      center: cell.center(),
+      height: 0.34,
+      width: 0.6,
+      ink: Ink { ..white, leeway: 240 },
+    }
+
+    expect read_number(tab, digits, sign)[1..] == rows[at]
+  }
 }
 
 // Checks the whole map of a flare that was sat out, and five doses from the least to the most.

@@ -1,4 +1,5 @@
-// The reveal: the whole deck painted by exposure, with each free cell's dose written on it.
+// The reveal: the whole deck painted by exposure, with each free cell's name and dose written on
+// it.
 import browser
 
 import ../rules/cell { Cell }
@@ -7,7 +8,7 @@ import ../rules/shielding { Dose }
 import ../rules/shipyard { hull_radius }
 import ../rules/vector { Vector, origin }
 import ../wording { whole_units }
-import ./shapes { Pen, fill, ink, label, stroke, trace_circle }
+import ./shapes { Pen, fill, halo, ink, label, stroke, trace_box, trace_circle }
 import ./ship { trace_tile }
 
 const best_color = "#5dffb5"
@@ -49,13 +50,15 @@ pub fn paint_map(map: OffscreenCanvas, deck: Deck) {
 fn sample_position(index: Int) -> F64 { F64(index - samples_to_hull) / F64(samples_per_meter) }
 
 fn add_pixel(edit pixels: List<u8>, dose: Dose) {
-  band = min(dose / ramp_step, ramp.size - 2)
-  for channel in 0..3 {
-    (low, high) = (ramp[band][channel], ramp[band + 1][channel])
-    pixels.push(u8(low + (high - low) * (dose - band * ramp_step) / ramp_step))
-  }
-
+  for channel in 0..3 { pixels.push(shade(dose, channel)) }
   pixels.push(255)
+}
+
+// The red, green or blue of a dose's color.
+fn shade(dose: Dose, channel: Size) -> u8 {
+  band = min(dose / ramp_step, ramp.size - 2)
+  (low, high) = (ramp[band][channel], ramp[band + 1][channel])
+  u8(low + (high - low) * (dose - band * ramp_step) / ramp_step)
 }
 
 pub fn draw_map(pen: Pen, map: OffscreenCanvas) {
@@ -67,11 +70,51 @@ pub fn draw_map(pen: Pen, map: OffscreenCanvas) {
   pen.restore()
 }
 
-pub fn draw_dose(pen: Pen, cell: Cell, dose: Dose) {
-  is_bright = dose > 600
+fn is_bright(dose: Dose) -> Bool { dose > 600 }
+
+pub fn draw_tile_edge(pen: Pen, cell: Cell, dose: Dose) {
   trace_tile(pen, cell)
-  stroke(pen, if is_bright { "rgb(10 14 34 / 0.22)" } else { "rgb(255 255 255 / 0.2)" }, 0.025)
-  label(pen, whole_units(dose), cell.center(), 0.36, if is_bright { ink } else { "white" })
+  stroke(
+    pen,
+    if is_bright(dose) { "rgb(10 14 34 / 0.22)" } else { "rgb(255 255 255 / 0.2)" },
+    0.025,
+  )
+}
+
+data Line { text: Text, center: Vector, height: F64 }
+
+fn name_line(cell: Cell) -> Line {
+  Line { text: cell.name(), center: cell.center().plus(Vector(0.0, -0.25)), height: 0.3 }
+}
+
+// A dose is as large as will fit across its tile.
+fn dose_line(cell: Cell, dose: Dose) -> Line {
+  text = whole_units(dose)
+  height = if text.size > 2 { 0.43 } else { 0.54 }
+  Line { text, center: cell.center().plus(Vector(0.0, 0.15)), height }
+}
+
+// These are in the tile's own color, so they show only where a ray or a shadow's edge passes under.
+pub fn draw_halos(pen: Pen, cell: Cell, dose: Dose) {
+  color = "rgb({shade(dose, 0)} {shade(dose, 1)} {shade(dose, 2)})"
+  for line in [name_line(cell), dose_line(cell, dose)] {
+    halo(pen, line.text, line.center, line.height, color)
+  }
+}
+
+pub fn draw_name_and_dose(pen: Pen, cell: Cell, dose: Dose) {
+  color = if is_bright(dose) { ink } else { "white" }
+  for line in [name_line(cell), dose_line(cell, dose)] {
+    label(pen, line.text, line.center, line.height, color)
+  }
+}
+
+// A tile that someone is standing on has its name at their feet.
+pub fn draw_name_tag(pen: Pen, cell: Cell) {
+  center = cell.center().plus(Vector(0.0, 0.48))
+  trace_box(pen, center, 0.1 + 0.21 * F64(cell.name().size), 0.26, 0.1)
+  fill(pen, ink)
+  label(pen, cell.name(), center.plus(Vector(0.0, -0.01)), 0.28, "white")
 }
 
 pub fn draw_best_frame(pen: Pen, cell: Cell) {
@@ -81,9 +124,9 @@ pub fn draw_best_frame(pen: Pen, cell: Cell) {
 }
 
 pub fn draw_best_rank(pen: Pen, cell: Cell, rank: Int) {
-  corner = cell.center().plus(Vector(0.44, -0.44))
-  trace_circle(pen, corner, 0.23)
-  stroke(pen, ink, 0.08)
+  corner = cell.center().plus(Vector(0.5, -0.46))
+  trace_circle(pen, corner, 0.2)
+  stroke(pen, ink, 0.06)
   fill(pen, best_color)
   label(pen, "{rank}", corner, 0.32, ink)
 }

@@ -69,15 +69,29 @@ pub fn disk(pen: Pen, center: Vector, radius: F64, color: Str) {
   fill(pen, color)
 }
 
-// Browsers space letters badly in a font that's under a pixel tall, so this scales a large one
-// down.
 pub fn label(pen: Pen, text: Str, center: Vector, height: F64, color: Str) {
   pen.save()
+  set_font(pen, center, height)
+  pen.fill_style = color
+  pen.fill_text(text, 0, 14)
+  pen.restore()
+}
+
+// Paints over whatever is under a label's letters, and a little way around them.
+pub fn halo(pen: Pen, text: Str, center: Vector, height: F64, color: Str) {
+  pen.save()
+  set_font(pen, center, height)
+  pen.stroke_style = color
+  pen.line_width = 11
+  pen.stroke_text(text, 0, 14)
+  pen.restore()
+}
+
+// Browsers space letters badly in a font that's under a pixel tall, so this scales a large one
+// down.
+fn set_font(pen: Pen, center: Vector, height: F64) {
   pen.translate(center.x, center.y)
   pen.scale(height / 40.0, height / 40.0)
   pen.font = "700 40px ui-rounded, system-ui, sans-serif"
   pen.text_align = :center
-  pen.fill_style = color
-  pen.fill_text(text, 0, 14)
-  pen.restore()
 }

@@ -27,7 +27,7 @@ pub fn draw_tiles(pen: Pen, free_cells: [Cell]) {
   for cell in free_cells {
     trace_tile(pen, cell)
     fill(pen, "#323d69")
-    label(pen, cell.name(), cell.center(), 0.24, "#56628f")
+    label(pen, cell.name(), cell.center(), 0.34, "#c6cef0")
   }
 }
 
