@@ -138,8 +138,9 @@ button.go:active:enabled { translate: 0 3px; box-shadow: 0 1px 0 #b3770a }
 
 .legend {
   display: flex;
+  flex-wrap: wrap;
   align-items: center;
-  gap: 0.5rem;
+  gap: 0 0.5rem;
   font-size: 0.8rem;
   color: var(--soft);
   white-space: nowrap;
@@ -158,6 +159,7 @@ button.go:active:enabled { translate: 0 3px; box-shadow: 0 1px 0 #b3770a }
   border: 2px solid var(--safe);
   border-radius: 4px;
 }
+.legend .rival { margin-left: 0; border-color: var(--rival); background: #ffe3fc }
 
 .verdict { display: flex; align-items: center; gap: 0.6rem; font-weight: 700 }
 

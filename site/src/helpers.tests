@@ -143,3 +143,14 @@ pub fn copy_link(tab: BrowserTab) -> Text {
   tab.click("Copy a challenge for a friend")
   "/{(tab.copied() else "").cut_last('/').1 else ""}"
 }
+
+// Those of these cells that have the ring of a rival's face, in either of the places that it goes.
+pub fn rivals_cells(tab: BrowserTab, among: [Cell]) -> List<Cell> {
+  wait(250ms)
+  ring = TestColor { r: 0xff, g: 0x5c, b: 0xf0, a: 255 }
+  among.filter(cell => {
+    [Vector(-0.24, -0.36), Vector(-0.56, 0.1)].any(
+      offset => color_at(tab, cell.center().plus(offset)) == ring
+    )
+  })
+}

@@ -8,13 +8,18 @@ import ./paint/crew
 import ./paint/flare
 import ./paint/heat
 import ./paint/particles
+import ./paint/rival
 import ./paint/shapes { Pen, stroke, trace_circle }
 import ./paint/ship
 import ./paint/shutters
+import ./rules/comparison { Spot }
 import ./rules/tracks { tracks_of }
+import ./voyage
 
 live beam_tracks = game.deck.beams.map(beam => tracks_of(game.deck, beam))
-live vacant_doses = game.cell_doses.filter(((cell, _)) => not game.round.crew.has(cell))
+live rival_spots: List<Spot> = voyage.duel?.their_spots else []
+live taken_cells = game.round.crew + @rival_spots.map(spot => spot.cell)
+live vacant_doses = game.cell_doses.filter(((cell, _)) => not @taken_cells.has(cell))
 var exposure_map: OffscreenCanvas? = none
 
 task paint_exposure_map {
@@ -70,14 +75,26 @@ fn draw_results(pen: Pen, time: F64) {
   draw_rays(pen)
   if game.cursor is some(cell) { flare.draw_wet_stretches(pen, game.deck, cell.center()) }
   for (cell, dose) in @vacant_doses { heat.draw_halos(pen, cell, dose) }
+  for spot in @rival_spots { rival.draw_card(pen, spot.cell) }
   draw_cursor(pen)
   for cell in game.outcome.best { heat.draw_best_frame(pen, cell) }
   draw_crew(pen, time)
+  draw_rivals_faces(pen)
   for index, cell in game.outcome.best { heat.draw_best_rank(pen, cell, index + 1) }
   for cell in game.round.crew { heat.draw_name_tag(pen, cell) }
 
   // The doses come last, so that nothing hides them.
   for (cell, dose) in @vacant_doses { heat.draw_name_and_dose(pen, cell, dose) }
+  for spot in @rival_spots {
+    if not game.round.crew.has(spot.cell) { rival.write_on_card(pen, spot, @taken_cells) }
+  }
+}
+
+fn draw_rivals_faces(pen: Pen) {
+  for member, spot in @rival_spots {
+    is_shared = game.round.crew.has(spot.cell)
+    rival.draw_badge(pen, character(member), mood_after(spot.dose), spot.cell, is_shared)
+  }
 }
 
 fn draw_exposure(pen: Pen) {

@@ -1,10 +1,14 @@
 import test_tabs { BrowserTab, TestColor, wait }
 
-import ./helpers { brace, color_at, open_deck, open_page, open_shutters, point_at, water_color }
+import ./helpers {
+  brace, click_cell, color_at, open_against_comet, open_deck, open_page, open_shutters, point_at,
+  rivals_cells, store_voyage, visit, water_color,
+}
 import ./lettering { Stencil, Ink, Sign, read_number }
 import ./rules/cell { Cell }
 import ./rules/round { Round }
-import ./rules/samples
+import ./rules/link { query_for }
+import ./rules/samples { comet, my_spots, other_spots }
 import ./rules/shipyard
 import ./rules/tank { Tank }
 import ./rules/vector { Vector }
@@ -180,7 +184,7 @@ test "a tile has its name in bright letters during the warning, and above its do
   }
 
   // Bolt is standing in K7.
-  tag = Sign { center: Vector(4.0, 0.47), height: 0.28, width: 0.44, ink: white }
+  tag = Sign { center: Vector(4.0, 0.37), height: 0.28, width: 0.44, ink: white }
   expect read_number(tab, digits, tag)[1..] == "7"
 
   for label in ["Back to the start", "Play voyage 1", "Replace it"] { tab.click(label) }
@@ -237,4 +241,50 @@ test "each sun is drawn on the side that its beam comes from" {
   })
 
   expect colors.map(color => (color.r, color.g, color.b)) == [(255, 197, 61), (255, 126, 182)]
+}
+
+test "the rival's crew are drawn once the flare is over, and beside mine on a tile that we share" {
+  set_time_limit(5m)
+  tab = open_against_comet()
+  lettering.sharpen(tab)
+  watched = samples.cells("G10 H8 L6 G5 K7 J4")
+  expect rivals_cells(tab, watched) == []
+  open_shutters(tab)
+  for spot in other_spots[0] { click_cell(tab, spot) }
+  expect rivals_cells(tab, watched) == []
+  brace(tab)
+  expect rivals_cells(tab, watched) == my_spots[0]
+
+  // H8 has my Bolt's screen, and the cheek of Comet's Vega.
+  faces = [Vector(1.1, 0.72), Vector(0.78, 1.16)].map(spot => color_at(tab, spot))
+  expect faces.map(color => (color.r, color.g, color.b)) == [(0x8f, 0xf3, 0xff), (0xb9, 0x78, 0x4e)]
+
+  for label in ["Next flare", "Open the shutters", "Back to the start"] {
+    tab.click(label)
+    wait(500ms)
+    expect rivals_cells(tab, watched) == []
+  }
+}
+
+test "no dose is hidden by the probe's rays or by the rival" {
+  set_time_limit(10m)
+  tab = open_deck()
+  digits = learn_digits(tab)
+  visit(tab, "/?{query_for(comet)}")
+  sixth = shipyard.build_round(4242, 5)
+  store_voyage(tab, my_spots[..5], :struck(my_spots[5]))
+  tab.click("Bring Comet into your voyage")
+  point_at(tab, samples.cells("D4")[0])
+  wait(250ms)
+
+  // The rays cross the first three, and the rest are next to a rival's face.
+  signs = samples.cells("D3 K6 C11 C4 F6 G13").map(cell => dose_sign(sixth, cell))
+  expect signs.map(sign => read_number(tab, digits, sign)) == ["50", "56", "56", "65", "35", "45"]
+
+  store_voyage(tab, my_spots[..5], :struck(sixth.crew))
+  tab.click("Bring Comet into your voyage")
+  wait(250ms)
+  plum = Ink { r: 0x5c, g: 0x06, b: 0x54, leeway: 100 }
+  cards = my_spots[5].map(cell => Sign { ..dose_sign(sixth, cell), ink: plum })
+  expect cards.map(sign => read_number(tab, digits, sign)) == ["31", "36", "38", "43", "48"]
 }

@@ -14,6 +14,20 @@ pub fn draw_character(pen: Pen, who: Character, spot: Vector, mood: Mood, stride
   pen.save()
   pen.translate(spot.x, spot.y - stride.abs() * 0.04)
   draw_suit(pen, who, mood, stride)
+  draw_head(pen, who, mood)
+  pen.restore()
+}
+
+pub fn draw_small_head(pen: Pen, who: Character, center: Vector, mood: Mood) {
+  pen.save()
+  pen.translate(center.x, center.y)
+  pen.scale(0.6, 0.6)
+  pen.translate(-head.x, -head.y)
+  draw_head(pen, who, mood)
+  pen.restore()
+}
+
+fn draw_head(pen: Pen, who: Character, mood: Mood) {
   match who {
     :captain => draw_human(pen, skin: "#b9784e", hair: "#2a1a14")
     :cadet => draw_human(pen, skin: "#ffd9b8", hair: "#d9482b")
@@ -23,7 +37,6 @@ pub fn draw_character(pen: Pen, who: Character, spot: Vector, mood: Mood, stride
   }
 
   draw_face(pen, mood)
-  pen.restore()
 }
 
 fn draw_suit(pen: Pen, who: Character, mood: Mood, stride: F64) {

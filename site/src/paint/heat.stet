@@ -109,12 +109,23 @@ pub fn draw_name_and_dose(pen: Pen, cell: Cell, dose: Dose) {
   }
 }
 
+pub fn draw_dose(pen: Pen, cell: Cell, dose: Dose, color: Str) {
+  line = dose_line(cell, dose)
+  label(pen, line.text, line.center, line.height, color)
+}
+
 // A tile that someone is standing on has its name at their feet.
-pub fn draw_name_tag(pen: Pen, cell: Cell) {
-  center = cell.center().plus(Vector(0.0, 0.48))
+pub fn draw_name_tag(
+  pen: Pen,
+  cell: Cell,
+  drop: F64 = 0.38,
+  color: Str = "white",
+  background: Str = ink,
+) {
+  center = cell.center().plus(Vector(0.0, drop))
   trace_box(pen, center, 0.1 + 0.21 * F64(cell.name().size), 0.26, 0.1)
-  fill(pen, ink)
-  label(pen, cell.name(), center.plus(Vector(0.0, -0.01)), 0.28, "white")
+  fill(pen, background)
+  label(pen, cell.name(), center.plus(Vector(0.0, -0.01)), 0.28, color)
 }
 
 pub fn draw_best_frame(pen: Pen, cell: Cell) {

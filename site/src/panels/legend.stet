@@ -1,3 +1,5 @@
+import ../voyage
+
 pub view Legend() {
   <p class="legend">
     "Dose 0"
@@ -5,5 +7,9 @@ pub view Legend() {
     "100"
     <span class="frame" role="img" aria-label="A green frame"></span>
     "Best spots"
+    if voyage.duel is not none {
+      <span class="frame rival" role="img" aria-label="A pink card"></span>
+      "Rival"
+    }
   </p>
 }
