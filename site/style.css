@@ -210,11 +210,15 @@ button.go:active:enabled { translate: 0 3px; box-shadow: 0 1px 0 #b3770a }
   display: block;
   width: fit-content;
   max-width: 4rem;
+  margin-left: auto;
   overflow: clip;
   color: var(--rival);
   text-overflow: ellipsis;
   white-space: nowrap;
 }
+
+#look-back { display: grid; grid-template-columns: minmax(0, 1fr); gap: 0.5rem; scroll-margin: 0.5rem }
+#look-back h3 { font-size: 1rem }
 
 .total { color: var(--soft); line-height: 1 }
 .total b { color: var(--sun); font-size: 3rem }
@@ -240,13 +244,15 @@ button.go:active:enabled { translate: 0 3px; box-shadow: 0 1px 0 #b3770a }
 .panel :has(> bdi) { overflow: clip }
 
 .signature {
-  grid-template-columns: auto minmax(0, 1fr);
+  display: flex;
+  flex-direction: row;
   align-items: center;
   gap: 0.6rem;
   color: var(--soft);
   font-size: 0.875rem;
+  white-space: nowrap;
 }
-.signature input { border-color: #56628f; background: #0a0e2288 }
+.signature input { flex: 1; min-width: 0; border-color: #56628f; background: #0a0e2288 }
 .signature input::placeholder { font-size: 0.8rem }
 
 .challenge, .damaged { text-align: center; text-wrap: balance }

@@ -35,7 +35,7 @@ test "a voyage survives a reload at every briefing, at all of its results and at
     tab.press("n")
   }
 
-  expect tab.texts(css("tbody tr > :last-child")) == ["94", "95", "90", "90", "79", "86"]
+  expect tab.texts(css(".flares tbody tr > :last-child")) == ["94", "95", "90", "90", "79", "86"]
   expect tab.texts(css(".total, .badge")) == ["534 of 600", "Your best yet"]
   log = tab.screen()
   leave(tab, :reload)

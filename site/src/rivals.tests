@@ -75,7 +75,7 @@ test "a voyage continues with no rival if only its rival is damaged, or if it's 
   expect rivals_figures(tab) == []
   tab.click("Next flare")
   play_flares(tab, [[], [], []])
-  expect tab.texts(css("tbody tr > :last-child")) == ["100", "95", "0", "0", "0", "0"]
+  expect tab.texts(css(".flares tbody tr > :last-child")) == ["100", "95", "0", "0", "0", "0"]
 }
 
 test "a kept rival who can't be read, or who's from another voyage, is all that's dropped" {

@@ -31,7 +31,7 @@ test "a whole voyage ends in a log of its six flares" {
   // The log is closed now, even to the key that goes on from a flare's results.
   tab.click("Hollow Promises")
   tab.press_in(css("#deck"), "n")
-  expect tab.texts(css("tbody tr > :last-child")) == ["90", "100", "0", "100", "100", "100"]
+  expect tab.texts(css(".flares tbody tr > :last-child")) == ["90", "100", "0", "100", "100", "100"]
   expect tab.texts(css("h2, .total")) == ["Tank Spotter", "490 of 600"]
   expect tab.is_visible("Your best yet")
 
@@ -44,6 +44,7 @@ test "a whole voyage ends in a log of its six flares" {
   tab.click("First Light")
   expect_crew_in(tab, opening_spots)
   expect tab.texts(css(".probe h3, .probe header b")) == ["Dose in F5", "34.5"]
+  expect tab.texts(css(".spots .spot")) == ["G9 12.0", "G9 12.0", "F5 34.5", "C8 17.8"]
 
   tab.click("Play another voyage")
   expect tab.is_visible("Flare 1 of 6")

@@ -7,9 +7,11 @@ import ../rules/score { Score }
 import ../voyage
 import ../wording { rank_title }
 import ./probe { Probe }
+import ./results { Comparisons }
 import ./share { Share }
 import ./stars { Stars }
-import ./contest
+import ./contest { FlareWinner, RivalCrew, VoyageWinner }
+import ./legend { Legend }
 
 pub data Line { level_index: Size, score: Score }
 pub Line is Fields
@@ -26,11 +28,18 @@ pub view ShipsLog() {
     if voyage.is_best_yet { <span class="badge success end">"Your best yet"</span> }
     if voyage.is_replay { <span class="badge warning end">"A replay: no record"</span> }
   </div>
-  <contest.VoyageWinner/>
-  <Flares/>
-  <Probe/>
-  <button class="go" on.click={voyage.start_random()}>"Play another voyage"</button>
+  <VoyageWinner/>
   <Share/>
+  <Flares/>
+  <button class="go" on.click={voyage.start_random()}>"Play another voyage"</button>
+  <Probe/>
+  <section id="look-back" aria-label="Looking back">
+    <h3>"Flare {voyage.level_index + 1}: {voyage.level.title}"</h3>
+    <FlareWinner/>
+    <Comparisons/>
+    <RivalCrew/>
+  </section>
+  <Legend/>
 }
 
 view Flares() {
@@ -58,7 +67,7 @@ fn log_columns(has_rival: Bool) -> List<data_table.Column> {
     data_table.column("stars", "Stars", hidden: has_rival, has_data: false),
     data_table.column("score", if has_rival { "You" } else { "Score" }, sortable: false),
     data_table.column("rival", "Rival", hidden: not has_rival, numeric: true, has_data: false),
-    data_table.column("winner", "Winner", hidden: not has_rival, has_data: false),
+    data_table.column("winner", "Winner", hidden: not has_rival, numeric: true, has_data: false),
   ]
 }
 
@@ -78,7 +87,12 @@ view WinnerName(index: Size) {
 }
 
 view ReviewButton(index: Size) {
-  <button class="link" aria-pressed={index == voyage.level_index} on.click={voyage.review(index)}>
+  <button class="link" aria-pressed={index == voyage.level_index} on.click={look_back(index)}>
     {levels[index].title}
   </button>
+}
+
+fn look_back(index: Size) {
+  voyage.review(index)
+  Window.scroll_into_view("look-back")
 }

@@ -2,7 +2,8 @@
 import test_tabs { BrowserTab, css, open_blank_tab }
 
 import ../helpers {
-  continue_at, copy_link, open_after_flares, open_against_comet, play_flare, play_flares, visit,
+  continue_at, copy_link, expect_crew_in, open_after_flares, open_against_comet, play_flare,
+  play_flares, rivals_cells, visit,
 }
 import ../rules/samples { best_spots, cells, my_spots, other_spots }
 
@@ -29,6 +30,19 @@ test "a rival continues without the link, wins on dose at equal totals, and leav
   expect column(tab, 4) == "You Draw You You You Comet"
   expect verdict(tab) == ["Comet wins the voyage on dose, by 675.4 to 691.2, at 534 each."]
   expect tab.texts(css(".total, .badge")) == ["534 of 600", "Your best yet"]
+
+  tab.resize(390, 760, pixel_ratio: 3.0)
+  tab.click("Hollow Promises")
+  expect_crew_in(tab, other_spots[2])
+  expect rivals_cells(tab, cells("F7 F5 E9 D7") + my_spots[5]) == my_spots[2]
+  tiles = tab.texts(css(".spots .spot")).map(spot => Text(spot.cut(' ').0))
+  expect tiles == ["F7", "F7", "F5", "E5", "D7", "E4"]
+  expect tab.texts(css("#look-back :is(h3, p)")) == [
+    "Flare 3: Hollow Promises",
+    "You win the flare, by 66.3 to 67.1.",
+    "So far, you lead by 285 to 279.",
+    "Comet's crew: dose 67.1, score 90",
+  ]
 
   tab.click("Play another voyage")
   play_flare(tab, [])

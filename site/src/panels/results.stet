@@ -31,7 +31,7 @@ pub view Results() {
   <Legend/>
 }
 
-view Comparisons() {
+pub view Comparisons() {
   live columns = [
     data_table.column("crew", "Crew", has_data: false),
     data_table.column("chosen", "Your spot", numeric: true, has_data: false),
@@ -40,7 +40,7 @@ view Comparisons() {
   ]
   live table = data_table.table(compare(game.round), pair => "{pair.member}", @columns)
 
-  <data_table.Table table={@table} label="Doses" cards={false} class="ledger">
+  <data_table.Table table={@table} label="Doses" cards={false} class="ledger spots">
     view cell(pair, field) {
       match field {
         "crew" => <Name pair={pair}/>
