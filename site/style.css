@@ -308,6 +308,20 @@ dialog { border: 1px solid var(--edge); background: #181f40 }
   /* The count moves up beside the title, so that all of the controls fit under the deck. */
   .countdown { position: absolute; top: 3rem; right: 1.25rem; font-size: 2.25rem }
   .panel:has(.countdown) h2 { font-size: 1.05rem }
+
+  /* A tapped tile's sums move up under the deck, and the rest closes up to make room. */
+  .masthead { order: -2 }
+  .masthead.large { align-items: center }
+  .probe { order: -1; padding-block: 0.35rem; line-height: 1.3 }
+  .probe ul { gap: 0.15rem; padding-top: 0.2rem }
+  .panel:has(.probe) { gap: 0.4rem; padding-top: 0.25rem }
+  .panel:has(.probe) hgroup { display: flex; flex-flow: row wrap; align-items: baseline; gap: 0 0.6rem }
+  .panel:has(.probe) h2 { font-size: 1.05rem }
+  .panel:has(.probe) .lead { font-size: 0.9rem; line-height: 1.35 }
+  .panel:has(.probe) .figures div { padding: 0.2rem; line-height: 1.25 }
+  .panel:has(.probe) .figures dd { font-size: 1.15rem }
+  .panel:has(.probe) .go { margin-bottom: 0.4rem; padding-block: 0.6rem }
+  .contest { padding-block: 0.25rem; line-height: 1.3 }
 }
 
 /* On the narrowest phones, the table's figures need the room. */

@@ -1,6 +1,11 @@
-import test_tabs { css }
+import test_tabs { BrowserTab, css }
 
-import ./helpers { brace, open_deck, open_page, open_shutters }
+import ./helpers {
+  brace, open_against_comet, open_challenge, open_deck, open_page, open_shutters, pixel_of,
+  play_flare, play_flares, store_voyage,
+}
+import ./rules/challenge { Challenge }
+import ./rules/samples { cells, comet, my_spots, other_spots }
 
 with test_tabs
 
@@ -45,4 +50,37 @@ test "the results fit a window of any shape that's at least 320 pixels wide" {
   }
 
   expect too_tight == []
+}
+
+fn expect_sums_beside_e8(tab: BrowserTab) {
+  pixel = pixel_of(tab, cells("E8")[0].center())
+  tab.finger_down(css("#deck"), pixel.x, pixel.y)
+  tab.finger_up()
+  expect tab.texts(css(".probe h3, .probe header b")) == ["Dose in E8", "25.2"]
+  boxes = tab.bounding_boxes(css("#deck, .probe header, .probe li"))
+  expect boxes.size == 6 and boxes.all(box => box.y >= 0.0 and box.y + box.height <= 760.0)
+}
+
+test "on a phone, a tapped tile and its sums are in view together, in the results and the log" {
+  set_time_limit(10m)
+  tab = open_against_comet()
+  play_flares(tab, my_spots[..5])
+  play_flare(tab, my_spots[5])
+  expect_sums_beside_e8(tab)
+  button = tab.bounding_box("Finish the voyage")
+  expect button.y + button.height <= 760.0
+  tab.click("Finish the voyage")
+  expect_sums_beside_e8(tab)
+}
+
+test "the widest name fits the first screen, the results and the log of a narrow phone" {
+  set_time_limit(3m)
+  name = "W".repeat(20)
+  tab = open_challenge(Challenge { ..comet, name, is_practice: true, is_replay: true })
+  tab.resize(320, 640)
+  store_voyage(tab, other_spots[..5], :struck(other_spots[5]))
+  for label in ["Bring {name} into your voyage", "Finish the voyage", "Back to the start"] {
+    tab.click(label)
+    expect not tab.overflows_horizontally(css("html, .panel, .panel > button, .panel p, .ledger"))
+  }
 }
