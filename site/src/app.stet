@@ -13,6 +13,7 @@ import ./rules/bookmark { Bookmark }
 import ./rules/levels { levels }
 import ./rules/logbook { Logbook }
 import ./rules/play { Play }
+import ./rules/rival { Rival }
 import ./rules/round { Round }
 import ./rules/shipyard
 import ./saved
@@ -35,6 +36,9 @@ claim before Play.open_shutters(_) { saved.mark_seen called }
 claim before saved.record_total(total) {
   any Bookmark.total_for_record returned allowed { allowed == total }
 }
+
+// A rival's spots leave it only for storage, or in the flares that have struck.
+claim never uses Rival.challenge except [saved.keep, saved.catch_up]
 
 view Page() {
   <main class="game dark" on.keydown={keys.press(event)}>

@@ -60,7 +60,7 @@ pub fn Bookmark.has_shown(self, number: Int, level_index: Size) -> Bool {
 pub data Restored { log: Logbook, play: Play }
 
 // The whole crew of this flare are in different free cells of its deck.
-spec fn fits(number: Int, level_index: Size, crew: [Cell]) -> Bool {
+pub spec fn fits(number: Int, level_index: Size, crew: [Cell]) -> Bool {
   start = build_round(number, level_index)
   crew.size == start.crew.size and is_placement(start.deck, crew)
 }
@@ -137,7 +137,7 @@ pub fn Bookmark.total_for_record(self) -> u16? {
   u16(restored.log.total_score())
 }
 
-spec fn has_logged(log: Logbook, number: Int, logged: [List<Cell>]) -> Bool {
+pub spec fn has_logged(log: Logbook, number: Int, logged: [List<Cell>]) -> Bool {
   log.entries.size == logged.size and every at in 0..logged.size {
     log.entries[at].round.crew == logged[at] and is_flare(log.entries[at].round, number, at)
   }

@@ -18,6 +18,11 @@ pub data Challenge {
 pub Challenge is Json
 
 pub fn Challenge.new(attempt: Attempt, log: Logbook, typed_name: Str) -> Challenge {
+  claim result.number == attempt.number and result.name == tidy_name(typed_name)
+  claim result.is_practice == attempt.is_practice and result.is_replay == attempt.is_replay
+  claim result.crews.size == log.entries.size
+  claim every at in 0..log.entries.size { result.crews[at] == log.entries[at].round.crew }
+
   Challenge {
     number: attempt.number,
     name: tidy_name(typed_name),
