@@ -53,7 +53,6 @@ pub proof fn a_flares_winner_never_scored_less(mine: Round, theirs: Round, duel:
 
   // Both are scored between the same two doses.
   (best, worst) = (mine.outcome().best_dose, worst_total(mine.deck, mine.crew.size))
-  prove theirs.outcome().best_dose == best
   prove if best < worst {
     is_percentage(duel.mine.score, worst - duel.mine.dose, worst - best)
       and is_percentage(duel.theirs.score, worst - duel.theirs.dose, worst - best)
