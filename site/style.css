@@ -241,7 +241,7 @@ button.go:active:enabled { translate: 0 3px; box-shadow: 0 1px 0 #b3770a }
 
 /* A link is one long word. A name may be too, or have accents piled high. */
 .toast, .panel bdi { overflow-wrap: anywhere }
-.panel :has(> bdi) { overflow: clip }
+.panel :is(p, button):has(bdi) { overflow: clip }
 
 .signature {
   display: flex;
