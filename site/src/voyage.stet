@@ -41,8 +41,14 @@ pub live is_best_yet = @attempt.is_record and @total_score >= saved.best_total
 
 pub var rival: Rival? = none
 
-// The flares that have struck both crews, and the one of them that's on the screen.
-pub live duels: List<Duel> = @rival?.duels(@log, game.phase, game.round) else []
+// The flares that have struck both crews, and the one of them that's on the screen. They're worked
+// out only for results, so that a rival doesn't slow each move of a countdown.
+pub live duels: List<Duel> = if game.phase == :results {
+  @rival?.duels(@log, game.phase, game.round) else []
+} else {
+  []
+}
+
 pub live duel: Duel? = @duels.get(@level_index)
 
 live bookmark = Bookmark(@attempt, @log, game.phase, game.round.crew)
