@@ -205,7 +205,11 @@ button.go:active:enabled { translate: 0 3px; box-shadow: 0 1px 0 #b3770a }
   text-decoration: none;
 }
 
-.flares :is(th:first-child, th:first-child *, button.link) { height: auto; white-space: normal; text-align: start }
+.flares :is(th:first-child, th:first-child *, button.link) {
+  height: auto;
+  white-space: normal;
+  text-align: start;
+}
 .flares bdi {
   display: block;
   width: fit-content;
@@ -217,7 +221,12 @@ button.go:active:enabled { translate: 0 3px; box-shadow: 0 1px 0 #b3770a }
   white-space: nowrap;
 }
 
-#look-back { display: grid; grid-template-columns: minmax(0, 1fr); gap: 0.5rem; scroll-margin: 0.5rem }
+#look-back {
+  display: grid;
+  grid-template-columns: minmax(0, 1fr);
+  gap: 0.5rem;
+  scroll-margin: 0.5rem;
+}
 #look-back h3 { font-size: 1rem }
 
 .total { color: var(--soft); line-height: 1 }
@@ -315,7 +324,12 @@ dialog { border: 1px solid var(--edge); background: #181f40 }
   .probe { order: -1; padding-block: 0.35rem; line-height: 1.3 }
   .probe ul { gap: 0.15rem; padding-top: 0.2rem }
   .panel:has(.probe) { gap: 0.4rem; padding-top: 0.25rem }
-  .panel:has(.probe) hgroup { display: flex; flex-flow: row wrap; align-items: baseline; gap: 0 0.6rem }
+  .panel:has(.probe) hgroup {
+    display: flex;
+    flex-flow: row wrap;
+    align-items: baseline;
+    gap: 0 0.6rem;
+  }
   .panel:has(.probe) h2 { font-size: 1.05rem }
   .panel:has(.probe) .lead { font-size: 0.9rem; line-height: 1.35 }
   .panel:has(.probe) .figures div { padding: 0.2rem; line-height: 1.25 }

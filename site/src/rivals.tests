@@ -60,7 +60,7 @@ const kept_before_rivals =
     + `"logged":[[{"column":0,"row":3},{"column":1,"row":1}],`
     + `[{"column":-1,"row":-3},{"column":4,"row":0},{"column":3,"row":-3}]],"stage":"briefing"}`
 
-test "a voyage continues with no rival if only its rival is damaged, or if it's from before rivals" {
+test "a voyage continues with no rival if only its rival is damaged, or if it's an older one" {
   set_time_limit(10m)
   tab = open_against_comet()
   play_flares(tab, other_spots[..2])
