@@ -14,14 +14,29 @@ pub type Play {
   pub readonly phase: Phase,
   pub readonly has_countdown: Bool,
   pub readonly seconds_in_phase: F64 = 0.0,
+  // Where each of the crew stood before their latest move, if they've made one.
+  pub readonly came_from: List<Cell?>,
 }
   claim if @phase == :warning and @has_countdown { @seconds_in_phase < 10.0 }
+  claim @came_from.size == @round.crew.size
+  // Nobody is offered a way back into a tank, or to where they already are.
+  claim every member in 0..@came_from.size {
+    if @came_from[member] is some(cell) {
+      @round.deck.is_free(cell) and cell != @round.crew[member]
+    }
+  }
+
+fn no_moves(round: Round) -> List<Cell?> { List.filled(round.crew.size, none) }
+
+pub spec fn Play.has_no_moves(self) -> Bool {
+  every cell in @came_from { cell is none }
+}
 
 pub fn Play.new(round: Round, has_countdown: Bool) -> Play {
   claim identical(result.round, round) and result.has_countdown == has_countdown
-  claim result.phase == :briefing
+  claim result.phase == :briefing and result.has_no_moves()
 
-  Play { round, phase: :briefing, has_countdown }
+  Play { round, phase: :briefing, has_countdown, came_from: no_moves(round) }
 }
 
 // A round that's over, and can only be looked at.
@@ -29,14 +44,15 @@ pub fn Play.finished(round: Round, has_countdown: Bool = false) -> Play {
   claim identical(result.round, round) and result.phase == :results
   claim result.has_countdown == has_countdown
 
-  Play { round, phase: :results, has_countdown }
+  Play { round, phase: :results, has_countdown, came_from: no_moves(round) }
 }
 
 // A round whose shutters are open already. There's no such way into a timed warning.
 pub fn Play.in_practice(round: Round) -> Play {
   claim identical(result.round, round) and result.phase == :warning and not result.has_countdown
+  claim result.has_no_moves()
 
-  Play { round, phase: :warning, has_countdown: false }
+  Play { round, phase: :warning, has_countdown: false, came_from: no_moves(round) }
 }
 
 // How long a phase lasts and what follows it. The others wait for the player.
@@ -62,6 +78,7 @@ spec fn Play.follows(self, before: Play) -> Bool {
     and @seconds_in_phase == 0.0
     and identical(@round, before.round)
     and @has_countdown == before.has_countdown
+    and @came_from == before.came_from
 }
 
 pub fn Play.open_shutters(edit self) -> Bool {
@@ -115,12 +132,44 @@ pub fn Play.send(edit self, member: Size, cell: Cell) -> Bool {
     == (@phase == :warning and @round.deck.is_free(cell) and not (old @round.crew).has(cell))
   claim if result {
     @round.crew == (old @round.crew).with_item_at(member, cell)
+      and @came_from == (old @came_from).with_item_at(member, some(old @round.crew[member]))
   } else {
     identical(self, old self)
   }
 
-  claim identical(self, Play { ..old self, round: @round })
+  claim identical(self, Play { ..old self, round: @round, came_from: @came_from })
     and identical(@round.deck, old @round.deck)
 
-  @phase == :warning and @round.send(member, cell)
+  from = @round.crew[member]
+  if @phase != :warning or not @round.send(member, cell) { return false }
+  @came_from[member] = from
+  true
+}
+
+// Sends someone to where they stood before their latest move, which makes this their latest. It
+// returns false outside the warning, if they haven't moved, or if a crewmate has taken that cell.
+pub fn Play.send_back(edit self, member: Size) -> Bool {
+  require member < @round.crew.size
+  spec back = old @came_from[member]
+  claim result == (@phase == :warning and back is some(cell) and not (old @round.crew).has(cell))
+  claim if result {
+    back == @round.crew[member] and @came_from[member] == old @round.crew[member]
+  } else {
+    identical(self, old self)
+  }
+
+  // Nobody else loses their spot or their own way back, and the clock doesn't change.
+  claim every other in 0..@round.crew.size {
+    if other != member {
+      @round.crew[other] == (old @round.crew)[other]
+        and @came_from[other] == (old @came_from)[other]
+    }
+  }
+
+  claim identical(self, Play { ..old self, round: @round, came_from: @came_from })
+    and identical(@round.deck, old @round.deck)
+    and @round.crew.size == old @round.crew.size
+
+  cell = @came_from[member] else return false
+  @send(member, cell)
 }

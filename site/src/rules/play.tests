@@ -30,3 +30,29 @@ test "only a timed phase has progress" {
   _ = play.advance(2.5)
   expect play.progress() == if has_countdown { 0.25 } else { 0.0 }
 }
+
+test "going back flips between the last two spots, whatever picks were refused" {
+  var play = warning(has_countdown: true)
+  other = play.round.crew[1]
+  expect not play.send_back(0)
+  expect play.send(0, Cell(0, 0)) and play.send(0, Cell(1, 0))
+  expect not play.send(0, each(Cell(1, 0), other, Cell(-5, 0), Cell(6, 6)))
+  expect play.send_back(0) and play.round.crew == [Cell(0, 0), other]
+  expect play.send_back(0) and play.round.crew == [Cell(1, 0), other]
+  expect not play.send_back(1)
+}
+
+test "nobody goes back to a cell that a crewmate has taken, until it's empty again" {
+  var play = warning(has_countdown: true)
+  expect play.send(0, Cell(0, 0)) and play.send(0, Cell(1, 0)) and play.send(1, Cell(0, 0))
+  expect not play.send_back(0) and play.round.crew == [Cell(1, 0), Cell(0, 0)]
+  expect play.send_back(1) and play.send_back(0) and play.round.crew[0] == Cell(0, 0)
+}
+
+test "going back adds no time, and ends with the warning" {
+  var play = warning(has_countdown: true)
+  expect play.send(0, Cell(0, 0)) and play.send(0, Cell(1, 0))
+  expect not play.advance(9.75) and play.send_back(0)
+  expect play.advance(0.25) and not play.send_back(0)
+  expect play.advance(1.75) and not play.send_back(0) and play.round.crew[0] == Cell(0, 0)
+}
