@@ -58,7 +58,8 @@ canvas { display: block; width: 100%; height: auto; aspect-ratio: 1 }
 
 .portrait { flex: none; width: 2rem }
 
-.roster { display: grid; grid-auto-flow: column; grid-auto-columns: minmax(0, 1fr); gap: 0.4rem }
+/* Each of the crew has a column, with their portrait above their back button. */
+.roster { display: grid; grid: auto minmax(44px, 2.75rem) / auto-flow minmax(0, 1fr); gap: 0.3rem 0.4rem }
 .roster .portrait { width: 3rem; max-width: 100% }
 
 .roster button {
@@ -72,6 +73,16 @@ canvas { display: block; width: 100%; height: auto; aspect-ratio: 1 }
 }
 
 .roster button[aria-pressed="true"] { border-color: white; background: #44529a }
+
+.roster .back {
+  display: flex;
+  gap: 0.15rem;
+  padding: 0;
+  border: 1px solid #56628f;
+  color: var(--water);
+  font-weight: 700;
+  touch-action: manipulation;
+}
 
 .notice { min-height: 1.5em; color: var(--soft) }
 
@@ -338,7 +349,15 @@ dialog { border: 1px solid var(--edge); background: #181f40 }
   .contest { padding-block: 0.25rem; line-height: 1.3 }
 }
 
-/* On the narrowest phones, the table's figures need the room. */
+/* On a phone, upright or on its side, the warning closes up to make room for the back buttons. */
+@media (max-aspect-ratio: 1), (max-width: 36rem), (max-height: 30rem) {
+  .panel:has(.roster) { gap: 0.4rem }
+  .panel:has(.roster) .masthead { margin-bottom: -0.2rem }
+  .roster button { gap: 0; padding: 0.1rem 0 }
+  .roster .portrait { width: 2rem }
+}
+
+/* On the narrowest phones, the table's figures and the back buttons' tiles need the room. */
 @media (max-width: 22rem) {
-  .ledger .portrait { display: none }
+  .ledger .portrait, .roster .back svg { display: none }
 }

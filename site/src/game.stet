@@ -19,6 +19,7 @@ pub live progress = @play.progress()
 pub live seconds_left = (warning_seconds - @play.seconds_in_phase).ceil().to_int_clamped()
 
 pub live round = @play.round
+pub live came_from = @play.came_from
 pub live outcome = @round.outcome()
 pub live deck = @round.deck
 pub live free_cells = @deck.free_cells()
@@ -135,6 +136,24 @@ pub fn send_selected(cell: Cell) {
   } else {
     @notice = "{name} can't stand there. Pick a floor tile."
     sound.play(:refused)
+  }
+}
+
+// Whoever goes back is selected, so that the next pick can try another tile for them.
+pub fn send_back(member: Size) {
+  if @phase != :warning { return }
+  name = character(member).label
+  cell = @came_from[member] else {
+    @notice = "{name} has nowhere to go back to."
+    return
+  }
+
+  if @play.send_back(member) {
+    @selected = member
+    @notice = "{name} runs back to {cell.name()}."
+    sound.play(:moved)
+  } else if @round.crew.find(cell) is some(other) {
+    @notice = "{character(other).label} is already there."
   }
 }
 

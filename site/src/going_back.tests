@@ -1,0 +1,165 @@
+// Sending someone back. On voyage 4242, Vega starts in D12 and Bolt in H12.
+import test_tabs { BrowserTab, css }
+
+import ./helpers {
+  brace, click_cell, copy_link, drag, expect_crew_in, open_after_flares, open_challenge,
+  open_shutters, pixel_of, point_at, store_voyage,
+}
+import ./rules/link { invitation_in }
+import ./rules/samples { best_spots, cells, comet, my_spots }
+
+with test_tabs
+
+fn pick(tab: BrowserTab, names: Str) {
+  for cell in cells(names) { click_cell(tab, cell) }
+}
+
+fn open_warning() -> BrowserTab {
+  tab = open_after_flares(0)
+  open_shutters(tab)
+  tab
+}
+
+fn back_tiles(tab: BrowserTab) -> List<Text> { tab.texts(css(".back")) }
+fn notice(tab: BrowserTab) -> Text { tab.texts(css(".notice"))[0] }
+fn selected(tab: BrowserTab) -> Text { tab.texts(css(`.roster [aria-pressed="true"]`))[0] }
+
+fn dose_and_score(tab: BrowserTab) -> (Text, Text) {
+  figures = tab.texts(css(".figures dd"))
+  (figures[0], figures[2])
+}
+
+test "one press takes back a slip" {
+  tab = open_warning()
+  pick(tab, "G10 H8 L6")
+  expect back_tiles(tab) == ["D12", "H8"]
+  tab.click("Send Bolt back to H8")
+  expect notice(tab) == "Bolt runs back to H8."
+  brace(tab)
+  expect dose_and_score(tab) == ("36.7", "100")
+}
+
+test "a second press returns them" {
+  tab = open_warning()
+  pick(tab, "G10 H8 L6")
+  tab.click("Send Bolt back to H8")
+  tab.click("Send Bolt back to L6")
+  expect_crew_in(tab, cells("G10 L6"))
+  expect back_tiles(tab) == ["D12", "H8"]
+  brace(tab)
+  expect dose_and_score(tab) == ("41.4", "97")
+}
+
+test "whoever goes back takes the next pick, and then the selection goes on" {
+  tab = open_warning()
+  pick(tab, "L6")
+  expect selected(tab) == "Bolt"
+  tab.click("Send Vega back to D12")
+  expect_crew_in(tab, cells("D12 H12"))
+  expect selected(tab) == "Vega"
+  pick(tab, "G10 H8")
+  expect_crew_in(tab, cells("G10 H8"))
+  expect back_tiles(tab) == ["D12", "H12"]
+  brace(tab)
+  expect dose_and_score(tab) == ("36.7", "100")
+}
+
+test "a pick that moves nobody leaves the buttons as they were" {
+  tab = open_warning()
+  expect tab.is_disabled("Vega has nowhere to go back to")
+  pick(tab, "G10 F7 G10 H12")
+  drag(tab, cells("G10")[0], cells("H12")[0])
+  expect_crew_in(tab, cells("G10 H12"))
+  expect back_tiles(tab) == ["D12", "–"] and tab.is_disabled("Bolt has nowhere to go back to")
+}
+
+test "if a crewmate has taken the tile, a press says so, and works once it's empty" {
+  tab = open_warning()
+  pick(tab, "G10 D12")
+  tab.click("Send Vega back to D12")
+  expect notice(tab) == "Bolt is already there." and selected(tab) == "Bolt"
+  expect_crew_in(tab, cells("G10 D12"))
+  expect back_tiles(tab) == ["D12", "H12"]
+  pick(tab, "H8")
+  tab.click("Send Vega back to D12")
+  expect_crew_in(tab, cells("D12 H8"))
+}
+
+test "Enter still hides someone after a click on a back button" {
+  tab = open_warning()
+  pick(tab, "L6")
+  tab.click("Send Vega back to D12")
+  point_at(tab, cells("G10")[0])
+  tab.press("enter")
+  expect notice(tab) == "Vega runs to G10."
+}
+
+test "Enter on a back button counts once if it's held, and a second press returns them" {
+  tab = open_warning()
+  pick(tab, "L6")
+  tab.focus("Send Vega back to D12")
+  tab.key_down("enter")
+  tab.key_repeat("enter")
+  tab.key_up("enter")
+  expect notice(tab) == "Vega runs back to D12."
+  tab.press("enter")
+  expect notice(tab) == "Vega runs back to L6."
+}
+
+// The last flare's warning, against Comet, at 390 by 760.
+fn open_last_warning() -> BrowserTab {
+  tab = open_challenge(comet)
+  store_voyage(tab, my_spots[..5], :briefing)
+  tab.click("Bring Comet into your voyage")
+  open_shutters(tab)
+  tab
+}
+
+test "on a phone, five back buttons stay in view and in place, and the challenge has the last spots" {
+  set_time_limit(3m)
+  tab = open_last_warning()
+  controls = css("#deck, .roster button, .go")
+  before = tab.bounding_boxes(controls)
+  expect before.size == 12 and (before + [tab.bounding_box(css(".countdown"))]).all(box => {
+    box.x >= 0.0 and box.y >= 0.0 and box.x + box.width <= 390.0 and box.y + box.height <= 760.0
+  })
+
+  portraits = tab.bounding_boxes(css(".roster button:not(.back)"))
+  for member, box in tab.bounding_boxes(css(".back")) {
+    expect box.width >= 44.0 and box.height >= 44.0
+    expect box.x == portraits[member].x and box.y >= portraits[member].y + portraits[member].height
+  }
+
+  for cell in cells("E8 H13 D8 H5 F6 F7") {
+    pixel = pixel_of(tab, cell.center())
+    tab.finger_down(css("#deck"), pixel.x, pixel.y)
+    tab.finger_up()
+    expect tab.bounding_boxes(controls) == before
+  }
+
+  tab.tap("Send Biscuit back to F6")
+  expect notice(tab) == "Biscuit runs back to F6." and tab.bounding_boxes(controls) == before
+  brace(tab)
+  expect dose_and_score(tab) == ("155.6", "100")
+  tab.click("Finish the voyage")
+  :challenge(sent) = invitation_in(copy_link(tab).cut('?').1 else "") else panic("no challenge")
+  expect sent.challenge().crews[5] == best_spots[5]
+}
+
+test "the back buttons leave room for the rest on a smaller phone, upright or on its side" {
+  set_time_limit(3m)
+  tab = open_last_warning()
+  pick(tab, "H13 G13 H10 K12 L11")
+  for member, cell in cells("E8 D8 H5 F6 F7") {
+    tab.press("{member + 1}")
+    click_cell(tab, cell)
+  }
+
+  expect back_tiles(tab) == ["H13", "G13", "H10", "K12", "L11"]
+  for (width, height) in [(360, 700), (320, 640), (844, 390)] {
+    tab.resize(width, height)
+    expect not tab.overflows_horizontally(css("html, .back"))
+    expect tab.bounding_boxes(css("#deck, .back, .go"))
+      .all(box => box.y >= 0.0 and box.y + box.height <= F64(height))
+  }
+}
