@@ -1,9 +1,9 @@
 // Sending someone back. On voyage 4242, Vega starts in D12 and Bolt in H12.
-import test_tabs { BrowserTab, css }
+import test_tabs { BrowserTab, css, role, wait }
 
 import ./helpers {
-  brace, click_cell, copy_link, drag, expect_crew_in, open_after_flares, open_challenge,
-  open_shutters, pixel_of, point_at, store_voyage,
+  brace, click_cell, continue_at, copy_link, open_link, reload, drag, expect_crew_in,
+  open_after_flares, open_challenge, open_shutters, pixel_of, point_at, store_voyage,
 }
 import ./rules/link { invitation_in }
 import ./rules/samples { best_spots, cells, comet, my_spots }
@@ -104,6 +104,92 @@ test "Enter on a back button counts once if it's held, and a second press return
   expect notice(tab) == "Vega runs back to D12."
   tab.press("enter")
   expect notice(tab) == "Vega runs back to L6."
+}
+
+test "U is listed with the other keys" {
+  tab = open_after_flares(0)
+  tab.resize(1280, 720)
+  tab.click(css("summary"))
+  labels = tab.texts(css(".shortcuts dt"))
+  at = labels.find("Send back") else panic("it isn't listed")
+  expect tab.texts(css(".shortcuts dd"))[at] == "U"
+}
+
+test "U only says so if there's nowhere to go back to, and counts once if it's held" {
+  tab = open_warning()
+  expect tab.count(css(".back:disabled")) == 2
+  tab.press("u")
+  expect notice(tab) == "Vega has nowhere to go back to."
+  expect_crew_in(tab, cells("D12 H12"))
+  pick(tab, "G10 H8")
+  tab.press("1")
+  pick(tab, "F7")
+  tab.key_down("u")
+  for _ in 0..3 {
+    tab.key_repeat("u")
+    expect_crew_in(tab, cells("D12 H8"))
+  }
+
+  tab.key_up("u")
+  brace(tab)
+  expect dose_and_score(tab) == ("120.8", "48")
+}
+
+test "going back adds no time, and nobody goes back outside the warning" {
+  set_time_limit(3m)
+  tab = open_warning()
+  pick(tab, "G10 H8 L6")
+  wait(9s)
+  expect tab.texts(role(:timer)) == ["1"]
+  tab.press("u")
+  wait(750ms)
+  expect tab.texts(role(:timer)) == ["1"]
+  wait(250ms)
+  expect tab.texts(role(:timer)) == ["Flare!"] and tab.count(css(".back:disabled")) == 2
+  tab.press("u")
+  expect notice(tab) == "Hold on tight!"
+  wait(2s)
+  tab.press("u")
+  expect_crew_in(tab, cells("G10 H8"))
+  expect dose_and_score(tab) == ("36.7", "100")
+
+  tab.click("Next flare")
+  start = tab.attribute(css("#deck"), "aria-label")
+  tab.press_in(css("#deck"), "u")
+  tab.click("Open the shutters")
+  tab.press("u")
+  wait(1s)
+  expect tab.is_enabled("Brace now") and tab.count(css(".back:disabled")) == 3
+  expect notice(tab) == "Where should Vega go?"
+  expect tab.attribute(css("#deck"), "aria-label") == start
+}
+
+fn go_back_and_continue(tab: BrowserTab) {
+  tab.click("Play voyage 4242")
+  open_shutters(tab)
+  pick(tab, "G10 H8 L6")
+  tab.press("u")
+  if each(true, false) { reload(tab) } else { tab.click("Back to the start") }
+  continue_at(tab, 1)
+}
+
+test "a timed flare continues at the results of where they went back to" {
+  set_time_limit(3m)
+  tab = open_link()
+  go_back_and_continue(tab)
+  expect dose_and_score(tab) == ("36.7", "100")
+}
+
+test "once practice is continued, nobody can go back until they move again" {
+  set_time_limit(3m)
+  tab = open_link()
+  tab.click("Practice with no countdown")
+  go_back_and_continue(tab)
+  tab.press("u")
+  expect_crew_in(tab, cells("G10 H8"))
+  expect tab.count(css(".back:disabled")) == 2
+  pick(tab, "L6")
+  expect back_tiles(tab) == ["–", "H8"] and tab.is_enabled("Send Bolt back to H8")
 }
 
 // The last flare's warning, against Comet, at 390 by 760.

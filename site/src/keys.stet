@@ -8,7 +8,7 @@ import ./game
 import ./rules/arrows { Arrow }
 import ./voyage
 
-pub type Order = step(Arrow) | select(member: Size) | send | brace | go_on
+pub type Order = step(Arrow) | select(member: Size) | send | send_back | brace | go_on
 
 // As a constant, this would stop app.stet's claims from being proved.
 live standing_commands: List<Command<Order>> = [
@@ -17,6 +17,7 @@ live standing_commands: List<Command<Order>> = [
   Command { id: :step(:up), label: "Point up", keys: "up" },
   Command { id: :step(:down), label: "Point down", keys: "down" },
   Command { id: :send, label: "Hide here", keys: "enter" },
+  Command { id: :send_back, label: "Send back", keys: "u" },
   Command { id: :brace, label: "Brace early", keys: "b" },
   Command { id: :go_on, label: "Next flare", keys: "n" },
 ]
@@ -41,6 +42,7 @@ pub fn press(event: KeyEvent) {
     :step(arrow) => game.step_cursor(arrow)
     :select(member) => game.select(member)
     :send => if not event.repeat and game.cursor is some(cell) { game.send_selected(cell) }
+    :send_back => if not event.repeat { game.send_back(game.selected) }
     :brace => game.end_warning()
     :go_on => voyage.go_on()
   }

@@ -131,7 +131,7 @@ test "no key changes what the panel says during the strike" {
   tab = open_deck()
   tab.press("b")
   before = tab.screen()
-  for key in "left right up down enter b n 1 2 3 4 5".words() {
+  for key in "left right up down enter u b n 1 2 3 4 5".words() {
     tab.press(key)
     expect tab.screen() == before
   }
