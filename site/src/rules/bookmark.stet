@@ -83,6 +83,7 @@ pub fn Bookmark.restore(self) -> Restored? {
   claim (result is not none) == @is_possible()
   claim if result is some(restored) { has_logged(restored.log, @attempt.number, @logged) }
   claim if result is some(restored) { restored.play.has_countdown != @attempt.is_practice }
+  claim if result is some(restored) { restored.play.has_no_moves() }
   claim if result is some(restored) and @stage is :hiding(crew) | :struck(crew) {
     restored.play.round.crew == crew
       and is_flare(restored.play.round, @attempt.number, @logged.size)

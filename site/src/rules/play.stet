@@ -173,3 +173,18 @@ pub fn Play.send_back(edit self, member: Size) -> Bool {
   cell = @came_from[member] else return false
   @send(member, cell)
 }
+
+spec fn Play.sent_back(self, member: Size) -> Play {
+  require member < @round.crew.size
+
+  var play = self
+  _ = play.send_back(member)
+  play
+}
+
+// Trying the way back never costs a spot, since a second press puts everything as it was.
+pub proof fn going_back_twice_changes_nothing(play: Play, member: Size) {
+  require member < play.round.crew.size
+  claim play.sent_back(member).sent_back(member).round.crew == play.round.crew
+  claim play.sent_back(member).sent_back(member).came_from == play.came_from
+}
