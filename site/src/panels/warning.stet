@@ -30,7 +30,7 @@ pub view Warning() {
 }
 
 // A click leaves the focus where it was, so Enter still hides someone. Whoever tabs to the button
-// stays on it, so that a second press returns, and holding Enter down there counts once.
+// stays on it, so that a second press returns them.
 view BackButton(member: Size) {
   name = character(member).label
   tile = game.came_from[member]?.name()
@@ -42,7 +42,6 @@ view BackButton(member: Size) {
       if tile is some(to) { "Send {name} back to {to}" } else { "{name} has nowhere to go back to" }
     }
     on.mousedown={event.prevent_default()}
-    on.keydown.enter={if event.repeat { event.prevent_default() }}
     on.click={game.send_back(member)}
   >
     <Icon name={icons.undo_2}/>
