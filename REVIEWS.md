@@ -1,5 +1,75 @@
 # Reviews
 
+## 2027-01-08, of fed2b28
+
+A second look, where the review below didn't go. It found two small bugs, and no wrong dose, score
+or winner. The code hasn't changed since that review, so its bugs and questions still stand.
+
+### Bugs
+
+1. **In a small window that's wider than it's tall, the deck shrinks until it can't be read.**
+   - Input: play voyage 4242 in a window of 640 by 600, or of 683 by 650, which is half of a laptop's
+     screen. Or play on a small phone on its side, at 667 by 331.
+   - Right: a deck that can be judged by eye, with names and doses that can be read. The owner asked
+     for both on a phone of 390 by 760, whose tiles are 21 pixels wide. These two windows have more
+     room than that.
+   - Seen: the panel keeps its 416 pixels, and the deck gets what's left. At 640 by 600, its names
+     and doses are specks, and "Open the shutters" runs off the left edge. Clicks still land rightly.
+
+     | Window | Deck, in pixels | A tile |
+     |-|-|-|
+     | 683 by 690, which is fine | 455 | 25 |
+     | 683 by 650 | 211 | 11 |
+     | 667 by 331 | 195 | 11 |
+     | 640 by 600 | 168 | 9 |
+     | 577 by 570 | 105 | 6 |
+2. **"Replace voyage 4242?" can throw away another voyage's scores.**
+   - Input: play flare 1 of 4242, go home, press "Play a random voyage", and leave its question open.
+     In a second tab, start voyage 7 from its link, and play three flares. Go back to the first tab,
+     and press "Replace it".
+   - Right: voyage 7 isn't lost without a question about it. README.md says that starting a voyage
+     asks if it would replace an unfinished one that has a score, and the player agreed only to lose
+     4242, which had already gone.
+   - Seen: the question still names 4242, while the screen behind it offers "Continue voyage 7 at
+     flare 4". The press replaces voyage 7, and its three scores can't be got back.
+
+### For the owner to decide
+
+- **Should a second finger count?** In flare 1 of 4242, touch G10, and touch H8 before the first
+  finger lifts. Vega moves, and Bolt's tap is dropped without a word. A thumb that rests on the
+  canvas's empty corner blocks every tap while the clock runs. It's deliberate, but isn't in README.md.
+- **Should looking back on a phone show the deck?** At 390 by 760, a tap on "Hollow Promises" in the
+  log scrolls to its table, and leaves the deck with both crews wholly above the screen.
+- **Should "This browser wouldn't copy it" go when a voyage starts?** With the clipboard denied, it
+  stays until it's closed. At 390 by 760, it covers "Brace now" and most of each back button during
+  the next countdown. It's also the only place where that link can still be read.
+- **Is a second look acceptable after the whole browser is killed?** Killed 1 or 3 seconds into a
+  timed warning, Chromium hadn't yet written its storage to disk. The voyage continued at that
+  briefing, with no word of a replay. Killed after 8 seconds, or closed in the usual way, it continued
+  at the results. The page may be unable to help this, but README.md's limits don't give it.
+- **Should a voyage play on if the site's data is cleared?** It ends at once and is lost, and the
+  page says "The game has moved to another tab.", though there's no other tab.
+
+### What was tried
+
+All but the first were on the release build in headless Chromium, with mouse, touch and key events.
+No other browser, real phone or screen reader was tried, and nor was zooming by a pinch.
+
+- All 82,320 decks of the next ten years' daily voyages and of 10,000 others, by the project's own
+  geometry. No tanks touched, and each deck had at least 33 free cells and somewhere worth hiding.
+- What lies under a second press of the buttons that change the screen, at 11 window sizes. "Play
+  another voyage" can lie under "Open the log", but a double click didn't reach it.
+- Looking back from each flare to each other, against a rival. The table, winner, rival's crew and
+  probe were always as they'd been at the results. Another 600 looks added no nodes or listeners.
+- The first screen, warning, results and log from 320 pixels wide, with larger text, and with forced
+  colors. Turning the phone during a warning. A crash of the GPU's process, which blanked only the
+  table's portraits.
+- Caps Lock, the number pad, keys with the focus elsewhere, a pen, other mouse buttons, and a drag
+  that ends off the deck.
+- Names typed through an input method, of 21 flags or family emoji, and with half a surrogate pair.
+- Midnight at New Year on the first screen, the site in a subfolder, and when each sound starts,
+  muted or not.
+
 ## 2027-01-08, of 5902f84
 
 Two small bugs, both with the browser's storage full. None was found with working storage.
