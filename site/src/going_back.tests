@@ -2,11 +2,11 @@
 import test_tabs { BrowserTab, css, role, wait }
 
 import ./helpers {
-  brace, click_cell, continue_at, copy_link, open_link, reload, drag, expect_crew_in,
-  open_after_flares, open_challenge, open_shutters, pixel_of, point_at, store_voyage,
+  brace, click_cell, continue_at, copy_link, dose_and_score, open_link, reload, drag,
+  expect_crew_in, open_after_flares, open_last_warning, open_shutters, pixel_of, point_at,
 }
 import ./rules/link { invitation_in }
-import ./rules/samples { best_spots, cells, comet, my_spots }
+import ./rules/samples { best_spots, cells }
 
 with test_tabs
 
@@ -23,11 +23,6 @@ fn open_warning() -> BrowserTab {
 fn back_tiles(tab: BrowserTab) -> List<Text> { tab.texts(css(".back")) }
 fn notice(tab: BrowserTab) -> Text { tab.texts(css(".notice"))[0] }
 fn selected(tab: BrowserTab) -> Text { tab.texts(css(`.roster [aria-pressed="true"]`))[0] }
-
-fn dose_and_score(tab: BrowserTab) -> (Text, Text) {
-  figures = tab.texts(css(".figures dd"))
-  (figures[0], figures[2])
-}
 
 test "one press takes back a slip" {
   tab = open_warning()
@@ -190,15 +185,6 @@ test "once practice is continued, nobody can go back until they move again" {
   expect tab.count(css(".back:disabled")) == 2
   pick(tab, "L6")
   expect back_tiles(tab) == ["–", "H8"] and tab.is_enabled("Send Bolt back to H8")
-}
-
-// The last flare's warning, against Comet, at 390 by 760.
-fn open_last_warning() -> BrowserTab {
-  tab = open_challenge(comet)
-  store_voyage(tab, my_spots[..5], :briefing)
-  tab.click("Bring Comet into your voyage")
-  open_shutters(tab)
-  tab
 }
 
 test "on a phone, five back buttons stay in view and in place, and the challenge has the last spots" {

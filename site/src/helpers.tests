@@ -138,6 +138,20 @@ pub fn store_voyage(tab: BrowserTab, logged: [List<Cell>], stage: Stage) {
   tab.store(:local, voyage_key, json.encode(Bookmark { attempt, logged, stage }))
 }
 
+// The last flare's warning, against Comet, at 390 by 760.
+pub fn open_last_warning() -> BrowserTab {
+  tab = open_challenge(comet)
+  store_voyage(tab, my_spots[..5], :briefing)
+  tab.click("Bring Comet into your voyage")
+  open_shutters(tab)
+  tab
+}
+
+pub fn dose_and_score(tab: BrowserTab) -> (Text, Text) {
+  figures = tab.texts(css(".figures dd"))
+  (figures[0], figures[2])
+}
+
 // Copies the log's challenge, and returns its link's path and query.
 pub fn copy_link(tab: BrowserTab) -> Text {
   tab.click("Copy a challenge for a friend")
