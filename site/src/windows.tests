@@ -1,10 +1,29 @@
 // Small windows, and phones on their sides.
+import random
 import test_tabs { BrowserTab, css }
 
-import ./helpers { brace, click_cell, dose_and_score, open_last_warning }
-import ./rules/samples { cells }
+import ./helpers {
+  brace, click_cell, dose_and_score, open_challenge, open_last_warning, open_shutters, store_voyage,
+}
+import ./rules/cell { Cell }
+import ./rules/samples { cells, comet, my_spots }
 
 with test_tabs
+
+// The corners of the range that README.md promises, and sizes from all over it. Most are small,
+// since that's where it's tight.
+fn promised_windows(seed: Int) -> List<(Int, Int)> {
+  var windows: List<(Int, Int)> = [
+    (570, 570), (570, 1000), (660, 330), (660, 569), (1000, 999), (1400, 330), (640, 600),
+  ]
+  var rng = random.new(seed)
+  while windows.size < 40 {
+    (width, height) = (570 + rng.below(400), 330 + rng.below(600))
+    if width >= 660 or height >= 570 { windows.push((width, height)) }
+  }
+
+  windows
+}
 
 fn is_playable(tab: BrowserTab, width: Int, height: Int) -> Bool {
   least_deck = if width >= 570 and height >= 570 { 350.0 } else { 300.0 }
@@ -27,4 +46,56 @@ test "in a small, wide window, the last flare can be played without scrolling" {
   expect is_playable(tab, width, height)
   brace(tab)
   expect dose_and_score(tab) == ("155.6", "100")
+}
+
+test "a warning can be played in any window that's promised, with its longest title and notice" {
+  set_time_limit(3m)
+  level_index = each(1, 5)
+  tab = open_challenge(comet)
+  store_voyage(tab, my_spots[..level_index], :briefing)
+  tab.click("Bring Comet into your voyage")
+  open_shutters(tab)
+  tab.press("{my_spots[level_index].size}")
+  click_cell(tab, Cell(8, 8))
+  expect tab.has_text(css(".notice"), "can't stand there")
+  too_tight = promised_windows(seed: level_index).filter(((width, height)) => {
+    tab.resize(width, height)
+    not is_playable(tab, width, height)
+  })
+
+  expect too_tight == []
+}
+
+// What spills off the left can't be scrolled to, so it doesn't count as overflow.
+fn runs_off_a_side(tab: BrowserTab, width: Int) -> Bool {
+  tab.overflows_horizontally(css("html, .panel, .ledger, .panel button"))
+    or tab.bounding_boxes(css("#deck, .overlay *, .panel"))
+      .any(box => box.x < 0.0 or box.x + box.width > F64(width))
+}
+
+test "no screen runs off either side of any window that's promised" {
+  set_time_limit(5m)
+  tab = open_challenge(comet)
+  store_voyage(tab, my_spots[..5], :briefing)
+  ways_on = [
+    "Bring Comet into your voyage",
+    "Open the shutters",
+    "Brace now",
+    "Finish the voyage",
+    "Back to the start",
+  ]
+
+  for seed, label in ways_on {
+    too_tight = promised_windows(seed).filter(((width, height)) => {
+      tab.resize(width, height)
+      runs_off_a_side(tab, width)
+    })
+
+    expect (label, too_tight) == (label, [])
+    match label {
+      "Open the shutters" => open_shutters(tab)
+      "Brace now" => brace(tab)
+      else => tab.click(label)
+    }
+  }
 }
