@@ -36,7 +36,7 @@
   padding: 0.5rem 1.5rem 0.5rem 0.5rem;
 }
 
-.stage { position: sticky; top: 0.5rem; bottom: 0.5rem }
+.stage { position: sticky; top: 0.5rem; bottom: 0.5rem; container-type: inline-size }
 
 canvas { display: block; width: 100%; height: auto; aspect-ratio: 1 }
 
@@ -45,6 +45,7 @@ canvas { display: block; width: 100%; height: auto; aspect-ratio: 1 }
 #deck.live { touch-action: none; cursor: pointer }
 
 .panel {
+  container-type: inline-size;
   display: grid;
   grid-template-columns: minmax(0, 1fr);
   gap: 0.8rem;
@@ -120,7 +121,7 @@ button.go:active:enabled { translate: 0 3px; box-shadow: 0 1px 0 #b3770a }
   gap: 1.25rem;
 }
 .lineup { display: flex }
-.lineup .portrait { width: 13vmin }
+.lineup .portrait { width: min(13vmin, 20cqw) }
 
 .figures {
   display: grid;
@@ -314,7 +315,24 @@ dialog { border: 1px solid var(--edge); background: #181f40 }
 }
 .panel kbd { color: white }
 
-@media (max-aspect-ratio: 1), (max-width: 36rem) {
+/* In a narrow window the deck is served first, and leaves the panel the width of a small phone. */
+@media (max-width: 52.5rem) {
+  .game {
+    grid-template-columns: min(100dvh - 1rem, 100vw - 22.25rem) minmax(0, 26rem);
+    gap: 0.25rem;
+    padding: 0.5rem 0.25rem;
+  }
+}
+
+/* Where room is short, the count moves up beside the title, so that all of the controls fit. */
+@media (max-aspect-ratio: 1), (max-width: 52.5rem), (max-height: 24rem) {
+  .panel { position: relative; padding: 0.75rem 1rem 1rem }
+  .countdown { position: absolute; top: 3rem; right: 1.25rem; font-size: 1.7rem }
+  .panel:has(.countdown) h2 { font-size: 1.05rem }
+}
+
+/* The panel goes under the deck if the window is upright, or too narrow for both side by side. */
+@media (max-aspect-ratio: 1), (max-width: 36rem), (max-width: 45rem) and (min-height: 35.625rem) {
   .game {
     grid-template-columns: minmax(0, max(66svh, 24rem));
     gap: 0.25rem;
@@ -323,11 +341,8 @@ dialog { border: 1px solid var(--edge); background: #181f40 }
   }
 
   .stage { position: relative; inset: auto; width: min(100%, 66svh); justify-self: center }
-  .panel { position: relative; margin-inline: 0.5rem; padding: 0.75rem 1rem 1rem }
-
-  /* The count moves up beside the title, so that all of the controls fit under the deck. */
-  .countdown { position: absolute; top: 3rem; right: 1.25rem; font-size: 2.25rem }
-  .panel:has(.countdown) h2 { font-size: 1.05rem }
+  .panel { margin-inline: 0.5rem }
+  .countdown { font-size: 2.25rem }
 
   /* A tapped tile's sums move up under the deck, and the rest closes up to make room. */
   .masthead { order: -2 }
@@ -349,15 +364,48 @@ dialog { border: 1px solid var(--edge); background: #181f40 }
   .contest { padding-block: 0.25rem; line-height: 1.3 }
 }
 
-/* On a phone, upright or on its side, the warning closes up to make room for the back buttons. */
-@media (max-aspect-ratio: 1), (max-width: 36rem), (max-height: 30rem) {
+/* On a phone or in a small window, the warning closes up to make room for the back buttons. */
+@media (max-aspect-ratio: 1), (max-width: 52.5rem), (max-height: 30rem) {
   .panel:has(.roster) { gap: 0.4rem }
   .panel:has(.roster) .masthead { margin-bottom: -0.2rem }
   .roster button { gap: 0; padding: 0.1rem 0 }
   .roster .portrait { width: 2rem }
 }
 
-/* On the narrowest phones, the table's figures and the back buttons' tiles need the room. */
-@media (max-width: 22rem) {
+/* Under the deck of a squarish window there's little height, so the warning spreads sideways. */
+@media
+  (min-width: 35.625rem) and (35.625rem <= height <= 54rem) and (max-aspect-ratio: 1),
+  (35.625rem <= width <= 45rem) and (35.625rem <= height <= 54rem) {
+  .game { grid-template-columns: minmax(0, max(66svh, 35rem)) }
+  .game:has(.roster) { padding-bottom: 0 }
+
+  .panel:has(.roster) {
+    grid-template:
+      "title masthead" auto
+      "roster countdown" 1fr
+      "roster brace" auto
+      "notice notice" auto / minmax(0, 1fr) 9rem;
+    align-items: center;
+    gap: 0.2rem 0.75rem;
+    padding-block: 0.2rem;
+  }
+
+  .panel:has(.roster) .masthead { grid-area: masthead; justify-content: end; margin: 0 }
+  .panel:has(.roster) h1 { display: none }
+  .panel:has(.roster) hgroup {
+    grid-area: title;
+    display: flex;
+    flex-direction: row;
+    align-items: baseline;
+    gap: 0.6rem;
+  }
+  .panel:has(.roster) .go { grid-area: brace; margin-bottom: 4px; padding-inline: 0 }
+  .roster { grid-area: roster }
+  .countdown { grid-area: countdown; position: static }
+  .notice { grid-area: notice }
+}
+
+/* In the narrowest panels, the table's figures and the back buttons' tiles need the room. */
+@container (max-width: 18.875rem) {
   .ledger .portrait, .roster .back svg { display: none }
 }
