@@ -35,6 +35,11 @@ pub fn drag(tab: BrowserTab, from: Cell, to: Cell) {
 
 pub fn click_cell(tab: BrowserTab, cell: Cell) { drag(tab, cell, cell) }
 
+pub fn touch(tab: BrowserTab, cell: Cell, finger: Int = 1) {
+  pixel = pixel_of(tab, cell.center())
+  tab.finger_down(css("#deck"), pixel.x, pixel.y, finger)
+}
+
 // The canvas's label says where everyone is, as in "Vega is in G7."
 pub fn expect_crew_in(tab: BrowserTab, cells: [Cell]) {
   label = tab.attribute(css("#deck"), "aria-label") else ""

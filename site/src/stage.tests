@@ -1,7 +1,7 @@
-import test_tabs { BrowserTab, css, wait }
+import test_tabs { css, wait }
 
 import ./helpers {
-  click_cell, color_at, drag, expect_crew_in, open_deck, pixel_of, point_at, water_color,
+  click_cell, color_at, drag, expect_crew_in, open_deck, pixel_of, point_at, touch, water_color,
 }
 import ./rules/shipyard
 
@@ -11,11 +11,6 @@ const round = shipyard.build_round(1, 0)
 const start = round.crew
 const best = round.outcome().best
 const spare = round.deck.free_cells().filter(cell => not start.has(cell) and not best.has(cell))[0]
-
-fn touch(tab: BrowserTab, cell: Cell, finger: Int = 1) {
-  pixel = pixel_of(tab, cell.center())
-  tab.finger_down(css("#deck"), pixel.x, pixel.y, finger)
-}
 
 test "each click places the next of the crew, who is then drawn there" {
   tab = open_deck()
@@ -66,15 +61,6 @@ test "a right click or an interrupted touch moves nobody" {
   touch(tab, spare)
   tab.finger_up()
   expect_crew_in(tab, [spare, start[1]])
-}
-
-test "a second finger is ignored while the first is down" {
-  tab = open_deck()
-  touch(tab, best[0])
-  touch(tab, spare, finger: 2)
-  tab.finger_up(finger: 2)
-  tab.finger_up()
-  expect_crew_in(tab, [best[0], start[1]])
 }
 
 test "a drag that's still going when the flare strikes comes too late" {

@@ -1,0 +1,97 @@
+// Several fingers on the deck at once. On voyage 4242, Vega starts in D12 and Bolt in H12.
+import test_tabs { BrowserTab, css, wait }
+
+import ./helpers {
+  brace, dose_and_score, expect_crew_in, open_after_flares, open_shutters, pixel_of, touch,
+}
+import ./rules/cell { Cell }
+import ./rules/samples { cells }
+
+with test_tabs
+
+const bottom_left_corner = Cell(-9, 9)
+
+fn tile(name: Str) -> Cell { cells(name)[0] }
+
+fn open_warning() -> BrowserTab {
+  tab = open_after_flares(0)
+  open_shutters(tab)
+  tab
+}
+
+fn slide(tab: BrowserTab, cell: Cell, finger: Int) {
+  pixel = pixel_of(tab, cell.center())
+  tab.finger_move(css("#deck"), pixel.x, pixel.y, finger)
+}
+
+test "two taps that overlap both count, in the order that they lift" {
+  set_time_limit(3m)
+  (second_tile, lifts, crew, dose, score) = each(
+    ("H8", [1, 2], "G10 H8", "36.7", "100"),
+    ("H8", [2, 1], "H8 G10", "36.7", "100"),
+    ("G10", [1, 2], "G10 H12", "115.9", "51"),
+  )
+
+  tab = open_warning()
+  touch(tab, tile("G10"), finger: 1)
+  touch(tab, tile(second_tile), finger: 2)
+  for finger in lifts { tab.finger_up(finger) }
+  expect_crew_in(tab, cells(crew))
+  brace(tab)
+  expect dose_and_score(tab) == (dose, score)
+}
+
+test "a resting thumb stops no tap, whether it lifts before the flare or after" {
+  set_time_limit(3m)
+  tab = open_warning()
+  touch(tab, bottom_left_corner)
+  for cell in cells("G10 H8") {
+    touch(tab, cell, finger: 2)
+    tab.finger_up(finger: 2)
+  }
+
+  if each(true, false) { wait(13s) }
+  tab.finger_up()
+  wait(13s)
+  expect_crew_in(tab, cells("G10 H8"))
+  expect dose_and_score(tab) == ("36.7", "100")
+}
+
+// Vega is over G10 and has been let go, and the second finger still holds Bolt over L6.
+fn carry_both() -> BrowserTab {
+  tab = open_warning()
+  touch(tab, tile("D12"), finger: 1)
+  touch(tab, tile("H12"), finger: 2)
+  expect tab.texts(css(`.roster [aria-pressed="true"]`)) == ["Bolt"]
+  slide(tab, tile("G10"), finger: 1)
+  slide(tab, tile("L6"), finger: 2)
+  tab.finger_up(finger: 1)
+  tab
+}
+
+test "each finger carries the one that it came down on" {
+  set_time_limit(3m)
+  tab = carry_both()
+  tab.finger_up(finger: 2)
+  expect_crew_in(tab, cells("G10 L6"))
+  expect tab.texts(css(".back")) == ["D12", "H12"]
+  brace(tab)
+  expect dose_and_score(tab) == ("41.4", "97")
+}
+
+test "a finger that's still carrying someone at the strike moves nobody, then or in the next flare" {
+  set_time_limit(3m)
+  tab = carry_both()
+  wait(13s)
+  lifts_at_results = each(true, false)
+  if lifts_at_results { tab.finger_up(finger: 2) }
+  expect_crew_in(tab, cells("G10 H12"))
+  expect dose_and_score(tab) == ("115.9", "51")
+  if lifts_at_results { return }
+
+  tab.click("Next flare")
+  open_shutters(tab)
+  slide(tab, tile("G5"), finger: 2)
+  tab.finger_up(finger: 2)
+  expect tab.count(css(".back:disabled")) == 3
+}
