@@ -1,8 +1,10 @@
 // Several fingers on the deck at once. On voyage 4242, Vega starts in D12 and Bolt in H12.
+import random
 import test_tabs { BrowserTab, css, wait }
 
 import ./helpers {
-  brace, dose_and_score, expect_crew_in, open_after_flares, open_shutters, pixel_of, touch,
+  brace, dose_and_score, expect_crew_in, open_after_flares, open_link, open_shutters, pixel_of,
+  touch,
 }
 import ./rules/cell { Cell }
 import ./rules/samples { cells }
@@ -94,4 +96,49 @@ test "a finger that's still carrying someone at the strike moves nobody, then or
   slide(tab, tile("G5"), finger: 2)
   tab.finger_up(finger: 2)
   expect tab.count(css(".back:disabled")) == 3
+}
+
+data Finger { over: Cell, carried: Size? }
+
+test "in any mix of fingers, each lift moves just whom it should, and no cell holds two" {
+  set_time_limit(5m)
+  var rng = random.new(each(1, 2, 3))
+  tab = open_link()
+  for label in ["Practice with no countdown", "Play voyage 4242"] { tab.click(label) }
+  open_shutters(tab)
+
+  // With so few places, fingers often meet each other and the crew.
+  places = cells("D12 H12 G10 H8 L6") + [bottom_left_corner]
+  var crew = cells("D12 H12"), fingers = Map<Int, Finger>()
+  for _ in 0..60 {
+    (number, place) = (1 + rng.below(3), places[rng.below(places.size)])
+    match (fingers.get(number), rng.below(12)) {
+      (none, _) => {
+        touch(tab, place, number)
+        fingers[number] = Finger { over: place, carried: crew.find(place) }
+      }
+      (some(_), 0) => {
+        tab.cancel_touch()
+        fingers = Map()
+      }
+      // This interrupts a pointer that's none of the fingers.
+      (some(_), 1) => tab.fire_event(css("#deck"), "pointercancel")
+      (some(_), 2) => tab.press("{1 + rng.below(2)}")
+      (some(finger), 3..=5) => {
+        slide(tab, place, number)
+        fingers[number] = Finger { ..finger, over: place }
+      }
+      (some(finger), _) => {
+        selected = if tab.attribute("Vega", "aria-pressed") == "true" { 0 } else { 1 }
+        tab.finger_up(number)
+        if finger.over != bottom_left_corner and not crew.has(finger.over) {
+          crew[finger.carried else selected] = finger.over
+        }
+
+        _ = fingers.swap_remove(number)
+      }
+    }
+
+    expect_crew_in(tab, crew)
+  }
 }
