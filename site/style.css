@@ -42,7 +42,10 @@ canvas { display: block; width: 100%; height: auto; aspect-ratio: 1 }
 
 #deck { user-select: none; -webkit-tap-highlight-color: transparent }
 #deck:focus-visible { outline: 1px dashed #56628f; outline-offset: -1px; border-radius: 20px }
-#deck.live { touch-action: none; cursor: pointer }
+#deck.live { cursor: pointer }
+
+/* Once the browser takes one finger for a scroll, it reports no other until they've all lifted. */
+.stage:has(.live) { touch-action: none }
 
 .panel {
   container-type: inline-size;

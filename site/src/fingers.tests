@@ -11,7 +11,7 @@ import ./rules/samples { cells }
 
 with test_tabs
 
-const bottom_left_corner = Cell(-9, 9)
+const bottom_left_corner = Cell(-8, 8)
 
 fn tile(name: Str) -> Cell { cells(name)[0] }
 
@@ -59,7 +59,27 @@ test "a resting thumb stops no tap, whether it lifts before the flare or after" 
   expect dose_and_score(tab) == ("36.7", "100")
 }
 
-// Vega is over G10 and has been let go, and the second finger still holds Bolt over L6.
+test "a thumb that lands as the shutters open, and then slips, stops no tap and moves nobody" {
+  tab = open_after_flares(0)
+  tab.click("Open the shutters")
+  touch(tab, bottom_left_corner)
+  wait(1s)
+  slide(tab, tile("L6"), finger: 1)
+  touch(tab, tile("G10"), finger: 2)
+  for finger in [2, 1] { tab.finger_up(finger) }
+  expect_crew_in(tab, cells("G10 H12"))
+}
+
+test "a resting thumb doesn't stop another finger from pointing" {
+  tab = open_warning()
+  touch(tab, tile("G10"), finger: 1)
+  touch(tab, bottom_left_corner, finger: 2)
+  slide(tab, Cell(-7, 8), finger: 2)
+  tab.press("enter")
+  expect_crew_in(tab, cells("G10 H12"))
+}
+
+// Vega has been dropped in G10, and the second finger still holds Bolt over L6.
 fn carry_both() -> BrowserTab {
   tab = open_warning()
   touch(tab, tile("D12"), finger: 1)

@@ -11,8 +11,10 @@ import ./scene
 // A fingertip is wider than a tile on a phone, so it takes a free one within this many meters.
 const finger_reach = 1.0
 
-// The pointer that's down on the deck. Any other fingers are ignored until it lifts.
-var held_pointer: Int? = none
+// A pointer that came down on the deck during this warning, and whoever it came down on.
+data Hold { carried: Size? }
+
+var holds = Map<Int, Hold>()
 
 // The time of the latest frame, in milliseconds, unless the tab has been hidden since.
 var last_frame: F64? = none
@@ -20,14 +22,14 @@ var last_frame: F64? = none
 pub view Stage() {
   <canvas
     id="deck"
-    class.live={game.phase == :warning}
+    class.live={game.phase is :opening | :warning}
     role="application"
     tabindex="0"
     aria-label={describe(game.round.crew)}
     on.pointerdown={press(event)}
     on.pointermove={follow(event)}
     on.pointerup={release(event)}
-    on.pointercancel={@held_pointer = none}
+    on.pointercancel={_ = @holds.swap_remove(event.id)}
     on.mount={await animate(element)}
   ></canvas>
 }
@@ -38,27 +40,35 @@ fn describe(crew: [Cell]) -> Text {
   text
 }
 
-// A press selects whoever is under it, and a release sends the selected one there. That one rule
-// gives a click on a tile, a drag, and a finger that slides around before it lifts.
+// A press picks up whoever is under it, and its release sends them there, or else the selected one.
+// That one rule gives a click on a tile, a drag, and a finger that slides around before it lifts.
 fn press(event: PointerEvent) {
-  if event.button != 0 or is_another_held(event) { return }
-  game.point_at(cell_under(event))
+  if event.button != 0 { return }
+  follow(event)
   if game.phase != :warning { return }
-  @held_pointer = event.id
-  if game.round.crew.find(cell_under(event)) is some(member) { game.select(member) }
+  carried = game.round.crew.find(cell_under(event))
+  @holds[event.id] = Hold { carried }
+  if carried is some(member) { game.select(member) }
 }
 
+// A thumb that rests off the floor doesn't take the rays away from another finger.
 fn follow(event: PointerEvent) {
-  if not is_another_held(event) { game.point_at(cell_under(event)) }
+  cell = cell_under(event)
+  if cell.is_floor() or @holds.all((id, _) => id == event.id) { game.point_at(cell) }
 }
 
 fn release(event: PointerEvent) {
-  if @held_pointer != event.id { return }
-  @held_pointer = none
+  hold = @holds.swap_remove(event.id) else return
+  if hold.carried is some(member) and member != game.selected { game.select(member) }
   game.send_selected(cell_under(event))
 }
 
-fn is_another_held(event: PointerEvent) -> Bool { @held_pointer is some(id) and id != event.id }
+// A finger that's still down mustn't carry anyone into the next flare, which may have another crew.
+task let_go_after_warning {
+  run while game.phase != :warning
+
+  @holds = Map()
+}
 
 fn cell_under(event: PointerEvent) -> Cell {
   point = Vector(event.x / event.width - 0.5, event.y / event.height - 0.5).times(view_width)
