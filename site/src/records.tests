@@ -4,10 +4,10 @@ import test_tabs { BrowserTab, css, open_blank_tab, wait }
 
 import ./helpers {
   continue_at, open_after_flares, open_link, open_page, open_shutters, play_flare, play_flares,
-  reload,
+  reload, visit,
 }
 import ./rules/bookmark { Attempt, Bookmark, Stage }
-import ./rules/samples { best_spots, my_spots }
+import ./rules/samples { best_spots, cells, my_spots }
 import ./rules/seen { Seen }
 import ./saved { voyage_key }
 
@@ -181,4 +181,26 @@ test "the oldest of 1,000 voyages is a replay, until another is shown" {
   }
 
   expect tab.texts(css(".replay")) == ["Today's voyage would be a replay, and set no record."]
+}
+
+test "a record that was refused is saved with its voyage, and a lower total doesn't take its place" {
+  set_time_limit(10m)
+  is_practice = each(false, true)
+  tab = open_link()
+  tab.set_storage_full(true)
+  if is_practice { tab.click("Practice with no countdown") }
+  tab.click("Play voyage 4242")
+  play_flares(tab, my_spots[..5])
+  play_flare(tab, my_spots[5])
+  tab.set_storage_full(false)
+  tab.click("Finish the voyage")
+  visit(tab, "/?voyage=7")
+  expect tab.texts(css(".hint")) == if is_practice { [] } else { ["Your best voyage: 534 of 600"] }
+
+  tab.click("Play voyage 7")
+  play_flares(tab, [cells("G7 H8 E4 J9 D6"), [], [], [], [], []])
+  expect tab.texts(css(".total")) == ["57 of 600"]
+    and tab.is_visible("Your best yet") == is_practice
+  reload(tab)
+  expect tab.is_visible("Your best voyage: {if is_practice { 57 } else { 534 }} of 600")
 }
