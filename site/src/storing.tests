@@ -1,0 +1,82 @@
+// What outlasts storage that fills up and empties, and other tabs that write to it.
+import json
+import random
+import test_tabs { BrowserTab, css }
+
+import ./helpers { open_link, reload, store_voyage }
+import ./rules/bookmark { Attempt, Bookmark }
+import ./rules/samples { my_spots }
+import ./saved { voyage_key }
+
+with test_tabs
+
+fn store_best(tab: BrowserTab, total: Int) {
+  tab.store(:local, "safest-spot", "\{\"best_total\":{total}}")
+}
+
+fn best_line(total: Int) -> List<Text> { ["Your best voyage: {total} of 600"] }
+
+test "whenever there's room for a voyage, the best total so far is stored too" {
+  set_time_limit(5m)
+  var rng = random.new(each(0..12)), best_elsewhere = 0
+  tab = open_link()
+  store_voyage(tab, my_spots[..5], :hiding(my_spots[5]))
+
+  // The first of these strikes the last flare, for a total of 534.
+  labels = [
+    "Continue voyage 4242 at flare 6",
+    "Finish the voyage",
+    "Play another voyage",
+    "Open the shutters",
+  ]
+  for label in labels {
+    if rng.below(3) == 0 {
+      tab.set_storage_full(true)
+      tab.click("Mute")
+      tab.click("Dismiss")
+    }
+
+    tab.set_storage_full(false)
+    if rng.below(3) == 0 and tab.stored(:local, "safest-spot") is none {
+      best_elsewhere = [57, 590][rng.below(2)]
+      store_best(tab, best_elsewhere)
+    }
+
+    is_full = rng.below(3) > 0
+    tab.set_storage_full(is_full)
+    tab.click(label)
+    if not is_full {
+      stored = tab.stored(:local, "safest-spot") else ""
+      expect stored.contains("\"best_total\":{max(534, best_elsewhere)}")
+    }
+
+    if tab.is_visible("Dismiss") { tab.click("Dismiss") }
+  }
+
+  tab.set_storage_full(false)
+  reload(tab)
+  expect tab.texts(css(".hint")) == best_line(max(534, best_elsewhere))
+}
+
+test "the best is never less than a kept, finished, timed first try, even once that's replaced" {
+  set_time_limit(5m)
+  (is_practice, is_replay, is_record) =
+    each((false, false, true), (false, false, false), (true, false, false), (false, true, false))
+  attempt = Attempt { number: 4242, is_practice, is_replay, is_record }
+  tab = open_link()
+  for stored in [57, 590] {
+    best = if is_practice or is_replay { stored } else { max(stored, 534) }
+    store_best(tab, stored)
+    tab.store(:local, voyage_key, json.encode(Bookmark {
+      attempt,
+      logged: my_spots,
+      stage: :finished,
+    }))
+
+    reload(tab)
+    expect tab.texts(css(".hint")) == best_line(best)
+    tab.click("Play a random voyage")
+    reload(tab)
+    expect tab.texts(css(".hint")) == best_line(best)
+  }
+}
