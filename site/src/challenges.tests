@@ -68,7 +68,7 @@ test "a voyage that isn't started from the challenge has no rival" {
 test "the log's challenge has my spots and my name, which is tidied and remembered" {
   set_time_limit(3m)
   tab = open_link()
-  tab.store(:local, "safest-spot", `{"best_total":321}`)
+  tab.store(:local, "safest-spot", `{"best_total":590}`)
   store_voyage(tab, my_spots, :finished)
   tab.click("Open the log of voyage 4242")
   expect copy_link(tab) == "/?{query_for(Challenge { ..comet, name: "" })}"
@@ -79,7 +79,7 @@ test "the log's challenge has my spots and my name, which is tidied and remember
   tab.type("Your name", " Comet ")
   expect tab.value("Your name") == " Comet "
   reload(tab)
-  expect tab.is_visible("Your best voyage: 321 of 600")
+  expect tab.is_visible("Your best voyage: 590 of 600")
   tab.click("Open the log of voyage 4242")
   expect tab.value("Your name") == "Comet" and copy_link(tab) == "/?{query_for(comet)}"
 }

@@ -12,20 +12,52 @@ import ./rules/seen { Seen }
 data Saved { best_total: u16 = 0, is_muted: Bool = false, name: Text = "" }
 Saved is Json
 
-live slot = storage.slot("safest-spot", Saved {})
+const slot_key = "safest-spot"
 
-pub live best_total = @slot.value.best_total
+live slot = storage.slot(slot_key, Saved {})
+
+// The kept voyage counts by itself, since the browser may have had room for it and not its record.
+pub live best_total = max(@slot.value.best_total, @bookmark?.total_for_record() else 0)
 pub live is_muted = @slot.value.is_muted
 pub live name = @slot.value.name
 
+// Once a save has failed, the slot shows what it couldn't store, and stops hearing other tabs.
+fn under_slot() -> Saved {
+  text = Storage.get(:local, slot_key) else return Saved {}
+  json.try_decode<Saved>(text) else Saved {}
+}
+
 // Returns true if this beats the newest saved total, which this tab may not have heard of yet.
 pub fn record_total(total: u16) -> Bool {
-  if total <= @best_total { return false }
+  if total <= @slot.value.best_total { return false }
+  stored = under_slot().best_total
   @slot.change(it => {
-    is_record = total > it.best_total
-    if is_record { it.best_total = total }
-    is_record
+    best = max(it.best_total, stored)
+    it.best_total = max(best, total)
+    total > best
   })
+}
+
+fn save_refused_record() {
+  if not @slot.has_failed { return }
+  (stored, best) = (under_slot(), @slot.value.best_total)
+  if best <= stored.best_total { return }
+  @slot.change(_ => {})
+
+  // The slot goes on failing if another tab has saved since the refusal, so this goes round it.
+  if @slot.has_failed {
+    _ = Storage.set(:local, slot_key, json.encode(Saved { ..stored, best_total: best }))
+  }
+}
+
+// There may be room by the time that the page is left, with no move to find that out.
+task save_record_on_leaving {
+  run while @slot.has_failed
+
+  loop {
+    await Window.wait_for(["visibilitychange", "pagehide"])
+    save_refused_record()
+  }
 }
 
 pub fn set_muted(is_on: Bool) { @slot.change(it => it.is_muted = is_on) }
@@ -70,7 +102,14 @@ pub fn catch_up() -> Bool {
   @bookmark != known or @rival != known_rival
 }
 
+// A refused record has the first claim on any room, and on any that the old voyage leaves behind.
 pub fn keep(latest: Bookmark, against: Rival?) {
+  save_refused_record()
+  store_voyage(latest, against)
+  save_refused_record()
+}
+
+fn store_voyage(latest: Bookmark, against: Rival?) {
   if @bookmark == latest and @rival == against { return }
   kept = Kept { bookmark: Flat(latest), rival: against?.challenge() }
   if Storage.set(:local, voyage_key, json.encode(kept)) {

@@ -11,7 +11,7 @@ import ./saved { voyage_key }
 with test_tabs
 
 fn store_best(tab: BrowserTab, total: Int) {
-  tab.store(:local, "safest-spot", "\{\"best_total\":{total}}")
+  tab.store(:local, "safest-spot", "\{\"best_total\":{total},\"name\":\"Comet\"}")
 }
 
 fn best_line(total: Int) -> List<Text> { ["Your best voyage: {total} of 600"] }
@@ -33,7 +33,6 @@ test "whenever there's room for a voyage, the best total so far is stored too" {
     if rng.below(3) == 0 {
       tab.set_storage_full(true)
       tab.click("Mute")
-      tab.click("Dismiss")
     }
 
     tab.set_storage_full(false)
@@ -44,13 +43,13 @@ test "whenever there's room for a voyage, the best total so far is stored too" {
 
     is_full = rng.below(3) > 0
     tab.set_storage_full(is_full)
+    if tab.is_visible("Dismiss") { tab.click("Dismiss") }
     tab.click(label)
     if not is_full {
       stored = tab.stored(:local, "safest-spot") else ""
       expect stored.contains("\"best_total\":{max(534, best_elsewhere)}")
+      expect stored.contains("Comet") == (best_elsewhere > 0)
     }
-
-    if tab.is_visible("Dismiss") { tab.click("Dismiss") }
   }
 
   tab.set_storage_full(false)

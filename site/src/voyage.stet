@@ -94,8 +94,9 @@ pub action start(chosen: Int, take against: Rival? = none) {
   brief(0)
 }
 
-// Saves what must outlast a voyage that's being replaced. Its record isn't saved yet if its tab was
-// discarded during the last warning, and the list of what's been seen may have been damaged.
+// Saves what must outlast a voyage that's being replaced. Its record isn't saved yet if it was
+// refused, or if its tab was discarded during the last warning. The list of what's been seen may
+// have been damaged.
 fn retire(kept: Bookmark) {
   _ = save_any_record(kept.after_leaving())
   if kept.has_shown(kept.attempt.number, 0) { _ = saved.mark_seen(kept.attempt.number, 0) }
@@ -136,7 +137,9 @@ task keep_each_move {
 
 fn keep(latest: Bookmark) {
   if yield_to_other_tab() { return }
-  if save_any_record(latest) { @attempt.is_record = true }
+
+  // The mark is settled at the last flare, so that bringing a rival into a log can't change it.
+  if save_any_record(latest) and @screen == :flare { @attempt.is_record = true }
   saved.keep(Bookmark { ..latest, attempt: @attempt }, @rival)
 }
 

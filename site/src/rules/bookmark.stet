@@ -119,20 +119,20 @@ fn Bookmark.may_be_record(self) -> Bool {
   struck == levels.size and not @attempt.is_practice and not @attempt.is_replay
 }
 
-// The total to set against the best one, as the last flare strikes.
+// The total to set against the best one, from when the last flare strikes.
 pub fn Bookmark.total_for_record(self) -> u16? {
   claim (result is not none)
     == (@is_possible()
-      and @logged.size == 5
-      and @stage is :struck(_)
+      and (@stage is :finished or (@logged.size == 5 and @stage is :struck(_)))
       and not @attempt.is_practice
       and not @attempt.is_replay)
 
   claim if result is some(total) and @restore() is some(back) {
-    total == back.log.total_score() + back.play.round.outcome().score
+    unlogged = if @stage is :finished { 0 } else { back.play.round.outcome().score }
+    total == back.log.total_score() + unlogged
   }
 
-  if @stage is :finished or not @may_be_record() { return none }
+  if not @may_be_record() { return none }
   var restored = try @restore()
   _ = restored.log.record(@logged.size, restored.play)
   u16(restored.log.total_score())

@@ -69,6 +69,8 @@ test "a total counts for a record once a timed first try's sixth flare has struc
   expect after_flares(5, :struck(my_spots[5])).total_for_record() == 534
   expect after_flares(5, :struck(my_spots[5]), practice).total_for_record() is none
   expect after_flares(5, :struck(my_spots[5]), replay).total_for_record() is none
+  expect after_flares(6, :finished).total_for_record() == 534
+  expect after_flares(6, :finished, practice).total_for_record() is none
   expect after_flares(5, :hiding(my_spots[5])).total_for_record() is none
   expect after_flares(4, :struck(my_spots[4])).total_for_record() is none
 }
