@@ -2,8 +2,8 @@
 import test_tabs { css, role, wait }
 
 import ./helpers {
-  click_cell, continue_at, expect_crew_in, open_after_flares, open_briefing, open_link,
-  open_shutters,
+  click_cell, continue_at, expect_crew_in, open_after_flares, open_briefing, open_link, open_page,
+  open_shutters, play_flares,
 }
 import ./rules/samples { cells }
 import ./saved { voyage_key }
@@ -61,4 +61,26 @@ test "two tabs can take turns at a practice flare, and no move is lost" {
   click_cell(first, cells("H8")[0])
   continue_at(second, 1)
   expect_crew_in(second, cells("G10 H8"))
+}
+
+test "a question about one voyage doesn't replace the one that another tab has played since" {
+  set_time_limit(5m)
+  first = open_after_flares(1)
+  for label in ["Back to the start", "Play a random voyage"] { first.click(label) }
+  expect first.is_visible("Replace voyage 4242?")
+  first.hide()
+
+  second = open_page("/?voyage=7")
+  second.resize(390, 760)
+  for label in ["Play voyage 7", "Replace it"] { second.click(label) }
+  play_flares(second, [[], [], []])
+  second.close()
+
+  first.show()
+  if first.is_visible("Replace voyage 4242?") { first.click("Replace it") }
+  expect first.texts(css(".go")) == ["Continue voyage 7 at flare 4"]
+  first.click("Play a random voyage")
+  expect first.is_visible("Replace voyage 7?")
+  first.click("Keep it")
+  expect first.texts(css(".go")) == ["Continue voyage 7 at flare 4"]
 }
