@@ -1,11 +1,14 @@
 // Several tabs of one browser.
+import json
 import test_tabs { css, role, wait }
 
 import ./helpers {
   click_cell, continue_at, expect_crew_in, open_after_flares, open_briefing, open_link, open_page,
-  open_shutters, play_flares,
+  open_shutters, play_flares, store_voyage,
 }
-import ./rules/samples { cells }
+import ./rules/bookmark { Attempt, Bookmark }
+import ./rules/samples { cells, my_spots }
+import ./rules/shipyard { build_round }
 import ./saved { voyage_key }
 
 with test_tabs
@@ -83,4 +86,35 @@ test "a question about one voyage doesn't replace the one that another tab has p
   expect first.is_visible("Replace voyage 7?")
   first.click("Keep it")
   expect first.texts(css(".go")) == ["Continue voyage 7 at flare 4"]
+}
+
+// What another tab might leave in storage. It leaves nothing while it plays a voyage that the
+// browser has refused, and it would lose that one if anything were kept.
+fn left_by_another_tab() -> Text? {
+  (number, is_replay, flares) =
+    try each(some((7, false, 3)), some((7, false, 6)), some((4242, true, 1)), none)
+
+  attempt = Attempt { number, is_practice: false, is_replay }
+  logged = List.filled_by(flares, index => build_round(number, index).crew)
+  json.encode(Bookmark { attempt, logged, stage: if flares == 6 { :finished } else { :briefing } })
+}
+
+test "no yes changes what another tab has kept since the question, heard of or not" {
+  set_time_limit(5m)
+  (opener, yes) = each(("Play a random voyage", "Replace it"), ("Back to the start", "Leave"))
+  (theirs, is_heard) = (left_by_another_tab(), each(true, false))
+  tab = open_link()
+  store_voyage(tab, my_spots[..1], :struck(my_spots[1]))
+  if yes == "Leave" {
+    continue_at(tab, 2)
+    tab.set_storage_full(true)
+    tab.click("Next flare")
+    tab.set_storage_full(false)
+  }
+
+  tab.click(opener)
+  expect tab.is_visible(yes)
+  tab.store(:local, voyage_key, theirs, is_heard)
+  if tab.is_visible(yes) { tab.click(yes) }
+  expect tab.stored(:local, voyage_key) == theirs and tab.is_visible("Play a random voyage")
 }
