@@ -38,7 +38,7 @@ pub fn record_total(total: u16) -> Bool {
   })
 }
 
-fn save_refused_record() {
+pub fn save_refused_record() {
   if not @slot.has_failed { return }
   (stored, best) = (under_slot(), @slot.value.best_total)
   if best <= stored.best_total { return }

@@ -3,7 +3,7 @@ import json
 import random
 import test_tabs { BrowserTab, css }
 
-import ./helpers { open_link, reload, store_voyage }
+import ./helpers { continue_at, open_link, open_shutters, reload, store_voyage }
 import ./rules/bookmark { Attempt, Bookmark }
 import ./rules/samples { my_spots }
 import ./saved { voyage_key }
@@ -78,4 +78,17 @@ test "the best is never less than a kept, finished, timed first try, even once t
     reload(tab)
     expect tab.texts(css(".hint")) == best_line(best)
   }
+}
+
+test "a voyage that's given up leaves its record, if there's room by then" {
+  set_time_limit(3m)
+  tab = open_link()
+  store_voyage(tab, my_spots[..5], :briefing)
+  continue_at(tab, 6)
+  tab.set_storage_full(true)
+  open_shutters(tab)
+  if each(true, false) { tab.click("Brace now") }
+  tab.set_storage_full(false)
+  for label in ["Back to the start", "Leave"] { tab.click(label) }
+  expect open_link().texts(css(".hint")) == best_line(448)
 }

@@ -85,6 +85,13 @@ pub action start(chosen: Int, take against: Rival? = none) {
     if not await dialog.confirm(question, detail, accept: "Replace it", decline: "Keep it") {
       return
     }
+
+    // The yes was only for that voyage, and a tab that was frozen may not have heard of another.
+    _ = yield_to_other_tab()
+    if saved.bookmark != kept {
+      toasts.show("Another tab has played since, so nothing was replaced.")
+      return
+    }
   }
 
   if saved.bookmark is some(kept) { retire(kept) }
@@ -147,7 +154,9 @@ fn save_any_record(voyage: Bookmark) -> Bool {
   voyage.total_for_record() is some(total) and saved.record_total(total)
 }
 
-live other_tabs = storage.watch(saved.voyage_key, on.outside_change: _ = yield_to_other_tab())
+// Stopping `start` takes away a question that's no longer about the kept voyage.
+live other_tabs =
+  storage.watch(saved.voyage_key, on.outside_change: if yield_to_other_tab() { start.stop() })
 
 // If another tab has changed the kept voyage, this one stops playing and returns true. A tab that
 // was frozen may not have heard, so it also looks before it keeps anything.
@@ -183,8 +192,19 @@ task strike_on_leaving_the_page {
 }
 
 fn go_home() {
-  if @screen == :flare { keep(@bookmark.after_leaving()) }
+  if @has_scores_to_lose {
+    give_up(@bookmark.after_leaving())
+  } else if @screen == :flare {
+    keep(@bookmark.after_leaving())
+  }
+
   show_welcome()
+}
+
+// Only the record is saved. Keeping the voyage after all would end any that another tab is playing.
+fn give_up(voyage: Bookmark) {
+  if not yield_to_other_tab() { _ = save_any_record(voyage) }
+  saved.save_refused_record()
 }
 
 fn show_welcome() {
