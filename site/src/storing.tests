@@ -1,11 +1,15 @@
 // What outlasts storage that fills up and empties, and other tabs that write to it.
 import json
 import random
-import test_tabs { BrowserTab, css }
+import test_tabs { BrowserTab, css, role }
 
-import ./helpers { continue_at, open_link, open_shutters, reload, store_voyage }
+import ./helpers {
+  continue_at, copy_link, open_link, open_shutters, play_flares, reload, store_voyage,
+}
 import ./rules/bookmark { Attempt, Bookmark }
-import ./rules/samples { my_spots }
+import ./rules/challenge { Challenge }
+import ./rules/link { query_for }
+import ./rules/samples { comet, my_spots }
 import ./saved { voyage_key }
 
 with test_tabs
@@ -91,4 +95,21 @@ test "a voyage that's given up leaves its record, if there's room by then" {
   tab.set_storage_full(false)
   for label in ["Back to the start", "Leave"] { tab.click(label) }
   expect open_link().texts(css(".hint")) == best_line(448)
+}
+
+test "the home button and a reload ask before they lose a log, and don't if it's kept" {
+  set_time_limit(10m)
+  is_full = each(true, false)
+  tab = open_link()
+  tab.set_storage_full(is_full)
+  for label in ["Practice with no countdown", "Play voyage 4242"] { tab.click(label) }
+  play_flares(tab, my_spots)
+  tab.click("Back to the start")
+  expect tab.is_visible("Leave this voyage?") == is_full
+  tab.click(if is_full { "Stay" } else { "Open the log of voyage 4242" })
+  expect tab.texts(css(".total")) == ["534 of 600"]
+  expect copy_link(tab) == "/?{query_for(Challenge { ..comet, name: "", is_practice: true })}"
+  reload(tab)
+  expect tab.browser_messages() == if is_full { ["Leave site?"] } else { [] }
+  expect tab.is_visible("Open the log of voyage 4242") != is_full
 }
