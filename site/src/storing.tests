@@ -4,7 +4,7 @@ import random
 import test_tabs { BrowserTab, css, role }
 
 import ./helpers {
-  continue_at, copy_link, open_link, open_shutters, play_flares, reload, store_voyage,
+  brace, continue_at, copy_link, open_link, open_shutters, play_flares, reload, store_voyage,
 }
 import ./rules/bookmark { Attempt, Bookmark }
 import ./rules/challenge { Challenge }
@@ -112,4 +112,45 @@ test "the home button and a reload ask before they lose a log, and don't if it's
   reload(tab)
   expect tab.browser_messages() == if is_full { ["Leave site?"] } else { [] }
   expect tab.is_visible("Open the log of voyage 4242") != is_full
+}
+
+type Fate = kept | refused | replaced | replaced_while_frozen
+
+test "on any screen, leaving asks exactly when the scores couldn't be got back" {
+  set_time_limit(5m)
+  (screens_passed, fate) =
+    (each(1..=4), each(Fate.kept, Fate.refused, Fate.replaced, Fate.replaced_while_frozen))
+  is_reload = each(true, false)
+
+  // A flare whose voyage is replaced ends by itself, which tabs.tests covers.
+  if screens_passed < 4 and fate is :replaced | :replaced_while_frozen { return }
+  tab = open_link()
+  store_voyage(tab, my_spots[..4], :struck(my_spots[4]))
+  continue_at(tab, 5)
+  tab.set_storage_full(fate == :refused)
+  for screen in 0..screens_passed {
+    if screen == 1 {
+      open_shutters(tab)
+    } else if screen == 2 {
+      brace(tab)
+    } else {
+      tab.click(css(".go"))
+    }
+  }
+
+  attempt = Attempt { number: 7, is_practice: false, is_replay: false }
+  other = json.encode(Bookmark { attempt, logged: [], stage: :briefing })
+  if fate is :replaced | :replaced_while_frozen {
+    tab.hide()
+    tab.store(:local, voyage_key, other, is_heard: fate == :replaced)
+    tab.show()
+  }
+
+  if is_reload { reload(tab) } else { tab.click("Back to the start") }
+  has_asked = tab.count(role(:dialog)) > 0 or not tab.browser_messages().is_empty()
+  if has_asked and not is_reload { tab.click("Leave") }
+  can_get_back = tab.has_text(css(".panel"), "Continue voyage 4242")
+    or tab.is_visible("Open the log of voyage 4242")
+  expect can_get_back == (fate == :kept) and has_asked != can_get_back
+  expect (tab.stored(:local, voyage_key) == other) == (fate is :replaced | :replaced_while_frozen)
 }
