@@ -53,7 +53,7 @@ pub live duel: Duel? = @duels.get(@level_index)
 
 live bookmark = Bookmark(@attempt, @log, game.phase, game.round.crew)
 
-live has_scores_to_lose = @screen == :flare
+live has_scores_to_lose = @screen != :welcome
   and saved.bookmark != @bookmark
   and (not @log.entries.is_empty() or game.phase == :results)
 
@@ -173,6 +173,7 @@ fn yield_to_other_tab() -> Bool {
 pub action leave() {
   skip if running
 
+  _ = yield_to_other_tab()
   if @has_scores_to_lose {
     detail = "Its scores will be lost."
     if not await dialog.confirm("Leave this voyage?", detail, accept: "Leave", decline: "Stay") {
@@ -211,6 +212,16 @@ fn show_welcome() {
   @screen = :welcome
   @rival = none
   game.show(solved_example())
+}
+
+// A log that was replaced while its tab was frozen has to find that out before a reload.
+task look_on_waking {
+  run while @screen == :log
+
+  loop {
+    await Window.wait_for(["visibilitychange"])
+    _ = yield_to_other_tab()
+  }
 }
 
 task ask_before_unloading {
