@@ -4,7 +4,7 @@ import test_tabs { BrowserTab, css, role, wait }
 
 import ./helpers {
   click_cell, continue_at, expect_crew_in, open_after_flares, open_against_comet, open_challenge,
-  open_link, open_shutters, play_flare, play_flares, reload, visit,
+  open_link, open_shutters, play_flare, play_flares, reload, store_voyage, visit,
 }
 import ./rules/challenge { Challenge }
 import ./rules/link { query_for }
@@ -129,4 +129,11 @@ test "a rival that the browser won't store doesn't cost the kept voyage" {
   tab.click("Bring Comet into your voyage")
   reload(tab)
   expect tab.texts(css(".go")) == ["Continue voyage 4242 at flare 2"]
+}
+
+test "a rival who's brought into a log doesn't make it a record, even if the best has been lost" {
+  tab = open_challenge(comet)
+  store_voyage(tab, other_spots, :finished)
+  tab.click("Bring Comet into your voyage")
+  expect tab.texts(css(".total, .badge")) == ["534 of 600"]
 }
