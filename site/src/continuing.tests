@@ -2,8 +2,8 @@
 import test_tabs { BrowserTab, css, open_blank_tab, role, wait }
 
 import ./helpers {
-  brace, click_cell, continue_at, expect_crew_in, open_after_flares, open_briefing, open_link,
-  open_shutters, play_flare, play_flares, reload,
+  click_cell, continue_at, dose_and_score, expect_crew_in, open_after_flares, open_briefing,
+  open_link, open_shutters, play_flare, play_flares, reload, visit,
 }
 import ./rules/samples { cells, my_spots }
 
@@ -153,4 +153,36 @@ test "every way of starting a voyage asks, and a yes replaces the kept one" {
   // This one has no score yet.
   tab.click("Play voyage 4242")
   expect tab.is_visible("Open the shutters")
+}
+
+test "what a browser has already stored still opens, under the same names and in the same layouts" {
+  set_time_limit(10m)
+  tab = open_blank_tab()
+  tab.store(:local, "safest-spot", `{"best_total":321,"is_muted":true,"name":"Comet"}`)
+  tab.store(
+    :local,
+    "safest-spot-seen",
+    `{"voyages":[{"number":4242,"flares":1},{"number":7,"flares":6}]}`,
+  )
+  tab.store(
+    :local,
+    "safest-spot-voyage",
+    `{"attempt":{"number":4242,"is_practice":false,"is_replay":false,"is_record":false},`
+      + `"logged":[],"stage":{"struck":[{"column":0,"row":3},{"column":1,"row":1}]}}`,
+  )
+
+  tab.resize(390, 760)
+  visit(tab, "/?voyage=7")
+  expect tab.attribute("Mute", "aria-pressed") == "true"
+  expect tab.texts(css(".replay, .hint"))
+    == ["Voyage 7 would be a replay, and set no record.", "Your best voyage: 321 of 600"]
+
+  continue_at(tab, 1)
+  expect_crew_in(tab, cells("G10 H8"))
+  expect dose_and_score(tab) == ("36.7", "100")
+  expect tab.texts(css(".verdict")) == ["The safest spots on the ship!"]
+  tab.click("Next flare")
+  play_flares(tab, my_spots[1..])
+  expect tab.texts(css(".total, .badge")) == ["540 of 600", "Your best yet"]
+  expect tab.value("Your name") == "Comet"
 }

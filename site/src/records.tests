@@ -3,8 +3,7 @@ import json
 import test_tabs { BrowserTab, css, open_blank_tab, wait }
 
 import ./helpers {
-  continue_at, open_after_flares, open_link, open_page, open_shutters, play_flare, play_flares,
-  reload, visit,
+  continue_at, open_after_flares, open_link, open_shutters, play_flare, play_flares, reload, visit,
 }
 import ./rules/bookmark { Attempt, Bookmark, Stage }
 import ./rules/samples { best_spots, cells, my_spots }
@@ -203,4 +202,29 @@ test "a record that was refused is saved with its voyage, and a lower total does
     and tab.is_visible("Your best yet") == is_practice
   reload(tab)
   expect tab.is_visible("Your best voyage: {if is_practice { 57 } else { 534 }} of 600")
+}
+
+test "a record that was refused is saved if there's room when its tab is hidden" {
+  set_time_limit(10m)
+  tab = open_after_flares(5)
+  tab.set_storage_full(true)
+  play_flare(tab, my_spots[5])
+  tab.set_storage_full(false)
+  tab.hide()
+
+  other = open_link()
+  expect other.texts(css(".hint")) == ["Your best voyage: 534 of 600"]
+  expect other.texts(css(".panel > button"))
+    == ["Play voyage 4242", "Play today's voyage", "Play a random voyage"]
+}
+
+test "a damaged best total comes back from the kept voyage, and outlasts it" {
+  set_time_limit(10m)
+  tab = open_after_flares(6)
+  tab.store(:local, "safest-spot", `{"best_total":5`)
+  reload(tab)
+  expect tab.texts(css(".hint")) == ["Your best voyage: 534 of 600"]
+  tab.click("Play a random voyage")
+  reload(tab)
+  expect tab.texts(css(".hint")) == ["Your best voyage: 534 of 600"]
 }

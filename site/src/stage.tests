@@ -1,9 +1,13 @@
 import test_tabs { css, wait }
 
 import ./helpers {
-  click_cell, color_at, drag, expect_crew_in, open_deck, pixel_of, point_at, touch, water_color,
+  brace, click_cell, color_at, dose_and_score, drag, expect_crew_in, open_deck, pixel_of, point_at,
+  touch,
 }
+import ./rules/cell { Cell }
+import ./rules/samples { cells }
 import ./rules/shipyard
+import ./rules/vector { Vector }
 
 with test_tabs
 
@@ -82,4 +86,19 @@ test "a finger that just misses a tile still gets it" {
   tab.finger_down(css("#deck"), pixel.x, pixel.y)
   tab.finger_up()
   expect_crew_in(tab, [Cell(0, 2)])
+}
+
+test "a drag carries whoever it began on, though a key selects someone else on the way" {
+  tab = open_deck(4242)
+  point_at(tab, cells("D12")[0])
+  tab.pointer_down()
+  tab.press("2")
+  point_at(tab, cells("G10")[0])
+  tab.pointer_up()
+  expect_crew_in(tab, cells("G10 H12"))
+  expect tab.texts(css(`.roster [aria-pressed="true"]`)) == ["Bolt"]
+  brace(tab)
+  expect dose_and_score(tab) == ("115.9", "51")
+  expect tab.attribute(css(".verdict .stars"), "aria-label") == "0 of 3 stars"
+  expect tab.texts(css(".verdict")) == ["That's going to peel."]
 }

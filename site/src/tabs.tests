@@ -3,8 +3,8 @@ import json
 import test_tabs { css, role, wait }
 
 import ./helpers {
-  click_cell, continue_at, expect_crew_in, open_after_flares, open_briefing, open_link, open_page,
-  open_shutters, play_flares, store_voyage,
+  click_cell, continue_at, dose_and_score, expect_crew_in, open_after_flares, open_briefing,
+  open_link, open_page, open_shutters, play_flare, play_flares, store_voyage,
 }
 import ./rules/bookmark { Attempt, Bookmark }
 import ./rules/samples { cells, my_spots }
@@ -117,4 +117,34 @@ test "no yes changes what another tab has kept since the question, heard of or n
   tab.store(:local, voyage_key, theirs, is_heard)
   if tab.is_visible(yes) { tab.click(yes) }
   expect tab.stored(:local, voyage_key) == theirs and tab.is_visible("Play a random voyage")
+}
+
+test "a log that another tab has replaced stays on the screen until it's left, and keeps its record" {
+  set_time_limit(10m)
+  first = open_after_flares(6)
+  second = open_briefing(7)
+  play_flare(second, [])
+
+  first.click("Play another voyage")
+  expect first.is_visible("Replace voyage 7?")
+  first.click("Keep it")
+  expect first.texts(css(".total")) == ["534 of 600"]
+  first.click("Back to the start")
+  expect first.is_visible("Leave this voyage?")
+  first.click("Leave")
+  expect first.texts(css(".go, .hint"))
+    == ["Continue voyage 7 at flare 1", "Your best voyage: 534 of 600"]
+}
+
+test "a yes replaces nothing, and says so, if another tab has played on unheard" {
+  set_time_limit(3m)
+  tab = open_after_flares(1)
+  for label in ["Back to the start", "Play a random voyage"] { tab.click(label) }
+  attempt = Attempt { number: 4242, is_practice: false, is_replay: false }
+  played_on = Bookmark { attempt, logged: my_spots[..1], stage: :struck(my_spots[1]) }
+  tab.store(:local, voyage_key, json.encode(played_on), is_heard: false)
+  tab.click("Replace it")
+  expect tab.is_visible("Another tab has played since, so nothing was replaced.")
+  continue_at(tab, 2)
+  expect dose_and_score(tab) == ("109.1", "95")
 }

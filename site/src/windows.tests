@@ -3,7 +3,8 @@ import random
 import test_tabs { BrowserTab, css }
 
 import ./helpers {
-  brace, click_cell, dose_and_score, open_challenge, open_last_warning, open_shutters, store_voyage,
+  brace, click_cell, dose_and_score, open_challenge, open_deck, open_last_warning, open_shutters,
+  store_voyage,
 }
 import ./rules/cell { Cell }
 import ./rules/samples { cells, comet, my_spots }
@@ -96,6 +97,36 @@ test "no screen runs off either side of any window that's promised" {
       "Open the shutters" => open_shutters(tab)
       "Brace now" => brace(tab)
       else => tab.click(label)
+    }
+  }
+}
+
+type PanelPlace = under | beside
+
+test "each shape of window has its own size of deck, with the panel under it or beside it" {
+  set_time_limit(3m)
+  layouts: List<(Int, Int, F64, PanelPlace)> = [
+    (320, 568, 320.0, :under),
+    (390, 760, 390.0, :under),
+    (570, 570, 376.0, :under),
+    (640, 600, 396.0, :under),
+    (683, 650, 429.0, :under),
+    (768, 1024, 676.0, :under),
+    (660, 330, 304.0, :beside),
+    (844, 390, 372.0, :beside),
+    (800, 600, 444.0, :beside),
+    (960, 940, 488.0, :beside),
+    (1280, 720, 704.0, :beside),
+  ]
+
+  tab = open_deck(4242)
+  for (width, height, deck_width, place) in layouts {
+    tab.resize(width, height)
+    (deck, panel) = (tab.bounding_box(css("#deck")), tab.bounding_box(css(".panel")))
+    expect (width, height, deck.width.round()) == (width, height, deck_width)
+    expect match place {
+      :under => panel.y >= deck.y + deck.height
+      :beside => panel.x >= deck.x + deck.width
     }
   }
 }

@@ -2,10 +2,11 @@
 import test_tabs { BrowserTab, css, open_blank_tab }
 
 import ../helpers {
-  continue_at, copy_link, expect_crew_in, open_after_flares, open_against_comet, play_flare,
-  play_flares, rivals_cells, visit,
+  continue_at, copy_link, expect_crew_in, open_after_flares, open_against_comet, open_link,
+  play_flare, play_flares, rivals_cells, store_voyage, visit,
 }
 import ../rules/samples { best_spots, cells, my_spots, other_spots }
+import ../rules/shipyard { build_round }
 
 with test_tabs
 
@@ -97,4 +98,19 @@ test "a friend's answer to my challenge can be brought into my finished voyage" 
     visit(mine, "/")
     mine.click("Open the log of voyage 4242")
   }
+}
+
+test "the log is headed by the rank that its total has earned" {
+  set_time_limit(3m)
+  sat_out = List.filled_by(6, index => build_round(4242, index).crew)
+  (spots, rank, total) = each(
+    (best_spots, "Admiral of the Shade", "600 of 600"),
+    (my_spots, "Chief Shelter Officer", "534 of 600"),
+    (sat_out, "Ship's Sunbather", "0 of 600"),
+  )
+
+  tab = open_link()
+  store_voyage(tab, spots, :finished)
+  tab.click("Open the log of voyage 4242")
+  expect tab.texts(css("h2, .total")) == [rank, total]
 }
