@@ -16,8 +16,11 @@ import ./rules/play { Play }
 import ./rules/rival { Rival }
 import ./rules/round { Round }
 import ./rules/shipyard
-import ./saved
 import ./stage { Stage }
+import ./stored/best
+import ./stored/kept
+import ./stored/settings
+import ./stored/sightings
 import ./voyage
 
 // No handler can go round the clock to move someone. The first screen's example is never played.
@@ -30,15 +33,15 @@ claim never uses game.resume except [voyage.resume]
 claim before voyage.brief(_) { Logbook.new called or Logbook.record returned true }
 
 // No shutters open without that being remembered.
-claim before Play.open_shutters(_) { saved.mark_seen called }
+claim before Play.open_shutters(_) { sightings.mark_seen called }
 
 // The only total that's saved as a record is one that the rules allow.
-claim before saved.record_total(total) {
+claim before best.save_if_higher(total) {
   any Bookmark.total_for_record returned allowed { allowed == total }
 }
 
 // A rival's spots leave it only for storage, or in the flares that have struck.
-claim never uses Rival.challenge except [saved.keep, saved.catch_up]
+claim never uses Rival.challenge except [kept.store, kept.catch_up]
 
 view Page() {
   <main class="game dark" on.keydown={keys.press(event)}>
@@ -70,10 +73,10 @@ view Masthead() {
     <button
       class="ghost icon"
       aria-label="Mute"
-      aria-pressed={saved.is_muted}
-      on.click={saved.set_muted(not saved.is_muted)}
+      aria-pressed={settings.is_muted}
+      on.click={settings.set_muted(not settings.is_muted)}
     >
-      <Icon name={if saved.is_muted { icons.volume_x } else { icons.volume_2 }}/>
+      <Icon name={if settings.is_muted { icons.volume_x } else { icons.volume_2 }}/>
     </button>
   </header>
 }

@@ -7,7 +7,11 @@ import ./rules/challenge { Challenge }
 import ./rules/link { query_for }
 import ./rules/samples { comet, my_spots }
 import ./rules/vector { Vector }
-import ./saved { voyage_key }
+
+// The tests have their own copy of each key, so they notice if the page changes one.
+pub const settings_key = "safest-spot"
+pub const voyage_key = "safest-spot-voyage"
+pub const seen_key = "safest-spot-seen"
 
 pub const water_color = TestColor { r: 42, g: 169, b: 224, a: 255 }
 

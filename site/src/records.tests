@@ -3,12 +3,12 @@ import json
 import test_tabs { BrowserTab, css, open_blank_tab, wait }
 
 import ./helpers {
-  continue_at, open_after_flares, open_link, open_shutters, play_flare, play_flares, reload, visit,
+  continue_at, open_after_flares, open_link, open_shutters, play_flare, play_flares, reload,
+  seen_key, settings_key, visit, voyage_key,
 }
 import ./rules/bookmark { Attempt, Bookmark, Stage }
 import ./rules/samples { best_spots, cells, my_spots }
 import ./rules/seen { Seen }
-import ./saved { voyage_key }
 
 with test_tabs
 
@@ -51,7 +51,7 @@ test "leaving during the sixth warning or its strike saves the record at once" {
   tab = open_before_sixth(:briefing)
   continue_at(tab, 6)
   open_shutters(tab)
-  expect tab.stored(:local, "safest-spot") is none
+  expect tab.stored(:local, settings_key) is none
   if has_braced { tab.click("Brace now") }
   if is_reload { reload(tab) } else { tab.click("Back to the start") }
   expect tab.is_visible("Your best voyage: 448 of 600")
@@ -99,7 +99,7 @@ test "a glimpse of one flare in practice makes the next try a replay" {
   continue_at(tab, 2)
   play_flares(tab, my_spots[1..])
   expect tab.texts(css(".total, .badge")) == ["534 of 600", "A replay: no record"]
-  expect tab.stored(:local, "safest-spot") is none
+  expect tab.stored(:local, settings_key) is none
 }
 
 test "once a second tab has shown the sixth flare, the first can't better its record" {
@@ -121,10 +121,10 @@ test "a last flare that was shown elsewhere makes a replay, even in a tab that n
   set_time_limit(3m)
   tab = open_before_sixth(:briefing)
   continue_at(tab, 6)
-  tab.store(:local, "safest-spot-seen", `{"voyages":[{"number":4242,"flares":6}]}`, is_heard: false)
+  tab.store(:local, seen_key, `{"voyages":[{"number":4242,"flares":6}]}`, is_heard: false)
   play_flares(tab, my_spots[5..])
   expect tab.texts(css(".total, .badge")) == ["534 of 600", "A replay: no record"]
-  expect tab.stored(:local, "safest-spot") is none
+  expect tab.stored(:local, settings_key) is none
 }
 
 test "the first screen says which voyages would be replays, and a continued first try isn't one" {
@@ -172,7 +172,7 @@ test "the oldest of 1,000 voyages is a replay, until another is shown" {
   seen.add(4242, 5)
   for below in 0..999 { seen.add(Int.max_value() - below, 5) }
   tab = open_link()
-  tab.store(:local, "safest-spot-seen", json.encode(seen))
+  tab.store(:local, seen_key, json.encode(seen))
   reload(tab)
   expect tab.texts(css(".replay")) == ["Voyage 4242 would be a replay, and set no record."]
   for label in ["Play today's voyage", "Open the shutters", "Back to the start"] {
@@ -221,7 +221,7 @@ test "a record that was refused is saved if there's room when its tab is hidden"
 test "a damaged best total comes back from the kept voyage, and outlasts it" {
   set_time_limit(10m)
   tab = open_after_flares(6)
-  tab.store(:local, "safest-spot", `{"best_total":5`)
+  tab.store(:local, settings_key, `{"best_total":5`)
   reload(tab)
   expect tab.texts(css(".hint")) == ["Your best voyage: 534 of 600"]
   tab.click("Play a random voyage")

@@ -4,13 +4,12 @@ import test_tabs { BrowserTab, css, role, wait }
 
 import ./helpers {
   click_cell, continue_at, expect_crew_in, open_after_flares, open_against_comet, open_challenge,
-  open_link, open_shutters, play_flare, play_flares, reload, store_voyage, visit,
+  open_link, open_shutters, play_flare, play_flares, reload, store_voyage, visit, voyage_key,
 }
 import ./rules/challenge { Challenge }
 import ./rules/link { query_for }
 import ./rules/samples { best_spots, cells, comet, other_spots }
 import ./rules/shipyard { build_round }
-import ./saved { voyage_key }
 
 with test_tabs
 

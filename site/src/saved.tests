@@ -1,12 +1,12 @@
 import test_tabs { css }
 
-import ./helpers { open_after_flares, open_page, open_shutters }
+import ./helpers { open_after_flares, open_page, open_shutters, seen_key, settings_key, voyage_key }
 
 with test_tabs
 
 test "muting lasts, and leaves the record alone" {
   tab = open_page("/")
-  tab.store(:local, "safest-spot", `{"best_total":321}`)
+  tab.store(:local, settings_key, `{"best_total":321}`)
   tab.click("Mute")
   tab.reload()
   expect tab.attribute("Mute", "aria-pressed") == "true"
@@ -15,7 +15,7 @@ test "muting lasts, and leaves the record alone" {
 
 test "damaged storage doesn't stop the game" {
   tab = open_page("/")
-  tab.store(:local, "safest-spot", `{"best_total":-5`)
+  tab.store(:local, settings_key, `{"best_total":-5`)
   tab.reload()
   tab.click("Play today's voyage")
   expect tab.is_visible("Flare 1 of 6")
@@ -24,7 +24,7 @@ test "damaged storage doesn't stop the game" {
 test "a damaged or impossible voyage is dropped, and the record and the mute button stay" {
   set_time_limit(2m)
   tab = open_after_flares(1)
-  tab.store(:local, "safest-spot", `{"best_total":534}`)
+  tab.store(:local, settings_key, `{"best_total":534}`)
   tab.click("Mute")
   kept = tab.stored(:local, voyage_key) else ""
 

@@ -1,7 +1,7 @@
 // Every sound is a few gliding tones, so there's nothing to download.
 import browser
 
-import ./saved
+import ./stored/settings
 
 pub type Cue = alarm | tick | moved | refused | flare | fanfare(stars: Int)
 
@@ -28,7 +28,7 @@ fn rising_note(step: Size) -> Tone {
 }
 
 pub fn play(cue: Cue) {
-  if saved.is_muted { return }
+  if settings.is_muted { return }
   if @audio is none and window.supports("AudioContext") { @audio = AudioContext() }
   context = @audio else return
   for tone in tones(cue) { sound_tone(context, tone) }

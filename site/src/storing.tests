@@ -4,18 +4,18 @@ import random
 import test_tabs { BrowserTab, css, role }
 
 import ./helpers {
-  brace, continue_at, copy_link, open_link, open_shutters, play_flares, reload, store_voyage,
+  brace, continue_at, copy_link, open_link, open_shutters, play_flares, reload, settings_key,
+  store_voyage, voyage_key,
 }
 import ./rules/bookmark { Attempt, Bookmark }
 import ./rules/challenge { Challenge }
 import ./rules/link { query_for }
 import ./rules/samples { comet, my_spots }
-import ./saved { voyage_key }
 
 with test_tabs
 
 fn store_best(tab: BrowserTab, total: Int) {
-  tab.store(:local, "safest-spot", "\{\"best_total\":{total},\"name\":\"Comet\"}")
+  tab.store(:local, settings_key, "\{\"best_total\":{total},\"name\":\"Comet\"}")
 }
 
 fn best_line(total: Int) -> List<Text> { ["Your best voyage: {total} of 600"] }
@@ -40,7 +40,7 @@ test "whenever there's room for a voyage, the best total so far is stored too" {
     }
 
     tab.set_storage_full(false)
-    if rng.below(3) == 0 and tab.stored(:local, "safest-spot") is none {
+    if rng.below(3) == 0 and tab.stored(:local, settings_key) is none {
       best_elsewhere = [57, 590][rng.below(2)]
       store_best(tab, best_elsewhere)
     }
@@ -50,7 +50,7 @@ test "whenever there's room for a voyage, the best total so far is stored too" {
     if tab.is_visible("Dismiss") { tab.click("Dismiss") }
     tab.click(label)
     if not is_full {
-      stored = tab.stored(:local, "safest-spot") else ""
+      stored = tab.stored(:local, settings_key) else ""
       expect stored.contains("\"best_total\":{max(534, best_elsewhere)}")
       expect stored.contains("Comet") == (best_elsewhere > 0)
     }

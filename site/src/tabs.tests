@@ -4,12 +4,11 @@ import test_tabs { css, role, wait }
 
 import ./helpers {
   click_cell, continue_at, dose_and_score, expect_crew_in, open_after_flares, open_briefing,
-  open_link, open_page, open_shutters, play_flare, play_flares, store_voyage,
+  open_link, open_page, open_shutters, play_flare, play_flares, store_voyage, voyage_key,
 }
 import ./rules/bookmark { Attempt, Bookmark }
 import ./rules/samples { cells, my_spots }
 import ./rules/shipyard { build_round }
-import ./saved { voyage_key }
 
 with test_tabs
 

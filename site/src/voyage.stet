@@ -13,7 +13,9 @@ import ./rules/link { invitation_in }
 import ./rules/logbook { Logbook }
 import ./rules/rival { Rival }
 import ./rules/shipyard { build_round, solved_example }
-import ./saved
+import ./stored/best
+import ./stored/kept
+import ./stored/sightings
 
 pub type Screen = welcome | flare | log
 
@@ -32,12 +34,12 @@ pub live level = levels[@level_index]
 pub live is_last_flare = @level_index == levels.size - 1
 
 // A briefing gives warning, though it's opening the shutters that makes the voyage a replay.
-pub live is_replay =
-  @attempt.is_replay or (game.phase == :briefing and saved.has_seen(@attempt.number, @level_index))
+pub live is_replay = @attempt.is_replay
+  or (game.phase == :briefing and sightings.has_seen(@attempt.number, @level_index))
 
 pub var log = Logbook()
 pub live total_score = @log.total_score()
-pub live is_best_yet = @attempt.is_record and @total_score >= saved.best_total
+pub live is_best_yet = @attempt.is_record and @total_score >= best.total
 
 pub var rival: Rival? = none
 
@@ -54,7 +56,7 @@ pub live duel: Duel? = @duels.get(@level_index)
 live bookmark = Bookmark(@attempt, @log, game.phase, game.round.crew)
 
 live has_scores_to_lose = @screen != :welcome
-  and saved.bookmark != @bookmark
+  and kept.bookmark != @bookmark
   and (not @log.entries.is_empty() or game.phase == :results)
 
 // The flare that's being played is the one that the log is waiting for, and the one that's being
@@ -79,8 +81,8 @@ pub action start(chosen: Int, take against: Rival? = none) {
   skip if running
 
   _ = yield_to_other_tab()
-  if saved.bookmark is some(kept) and kept.has_scores_to_lose() {
-    question = "Replace voyage {kept.attempt.number}?"
+  if kept.bookmark is some(earlier) and earlier.has_scores_to_lose() {
+    question = "Replace voyage {earlier.attempt.number}?"
     detail = "You haven't finished it, and its scores will be lost."
     if not await dialog.confirm(question, detail, accept: "Replace it", decline: "Keep it") {
       return
@@ -88,13 +90,13 @@ pub action start(chosen: Int, take against: Rival? = none) {
 
     // The yes was only for that voyage, and a tab that was frozen may not have heard of another.
     _ = yield_to_other_tab()
-    if saved.bookmark != kept {
+    if kept.bookmark != earlier {
       toasts.show("Another tab has played since, so nothing was replaced.")
       return
     }
   }
 
-  if saved.bookmark is some(kept) { retire(kept) }
+  if kept.bookmark is some(earlier) { retire(earlier) }
   @attempt = Attempt { number: chosen, is_practice: @wants_practice, is_replay: false }
   @log = Logbook()
   @rival = against
@@ -104,9 +106,11 @@ pub action start(chosen: Int, take against: Rival? = none) {
 // Saves what must outlast a voyage that's being replaced. Its record isn't saved yet if it was
 // refused, or if its tab was discarded during the last warning. The list of what's been seen may
 // have been damaged.
-fn retire(kept: Bookmark) {
-  _ = save_any_record(kept.after_leaving())
-  if kept.has_shown(kept.attempt.number, 0) { _ = saved.mark_seen(kept.attempt.number, 0) }
+fn retire(earlier: Bookmark) {
+  _ = best.save_record_of(earlier.after_leaving())
+  if earlier.has_shown(earlier.attempt.number, 0) {
+    _ = sightings.mark_seen(earlier.attempt.number, 0)
+  }
 }
 
 // A day's voyage is numbered by the player's own date, as in 20270301.
@@ -121,14 +125,14 @@ pub fn start_random() { start(1 + Random.below(999_999)) }
 // Continues the kept voyage, or opens its log if it's finished. A newcomer replaces its rival.
 pub fn resume(take newcomer: Rival? = none) {
   _ = yield_to_other_tab()
-  kept = saved.bookmark else return
+  earlier = kept.bookmark else return
 
   // Another tab may have replaced the voyage since the offer was drawn.
-  if newcomer is some(other) and other.number() != kept.attempt.number { return }
-  restored = kept.restore() else panic("a kept voyage can be restored")
-  @attempt = kept.attempt
+  if newcomer is some(other) and other.number() != earlier.attempt.number { return }
+  restored = earlier.restore() else panic("a kept voyage can be restored")
+  @attempt = earlier.attempt
   @log = restored.log
-  @rival = newcomer else saved.rival
+  @rival = newcomer else kept.rival
   @screen = if @log.is_full() { :log } else { :flare }
   @level_index = min(@log.entries.size, levels.size - 1)
   game.resume(restored.play, start: build_round(@attempt.number, @level_index).crew)
@@ -146,22 +150,22 @@ fn keep(latest: Bookmark) {
   if yield_to_other_tab() { return }
 
   // The mark is settled at the last flare, so that bringing a rival into a log can't change it.
-  if save_any_record(latest) and @screen == :flare { @attempt.is_record = true }
-  saved.keep(Bookmark { ..latest, attempt: @attempt }, @rival)
-}
+  if best.save_record_of(latest) and @screen == :flare { @attempt.is_record = true }
 
-fn save_any_record(voyage: Bookmark) -> Bool {
-  voyage.total_for_record() is some(total) and saved.record_total(total)
+  // A refused record has the first claim on any room, and on any that the old voyage leaves behind.
+  best.save_refused_record()
+  kept.store(Bookmark { ..latest, attempt: @attempt }, @rival)
+  best.save_refused_record()
 }
 
 // Stopping `start` takes away a question that's no longer about the kept voyage.
 live other_tabs =
-  storage.watch(saved.voyage_key, on.outside_change: if yield_to_other_tab() { start.stop() })
+  storage.watch(kept.key, on.outside_change: if yield_to_other_tab() { start.stop() })
 
 // If another tab has changed the kept voyage, this one stops playing and returns true. A tab that
 // was frozen may not have heard, so it also looks before it keeps anything.
 fn yield_to_other_tab() -> Bool {
-  if not saved.catch_up() { return false }
+  if not kept.catch_up() { return false }
   if @screen == :flare {
     show_welcome()
     toasts.show("The game has moved to another tab.")
@@ -204,8 +208,8 @@ fn go_home() {
 
 // Only the record is saved. Keeping the voyage after all would end any that another tab is playing.
 fn give_up(voyage: Bookmark) {
-  if not yield_to_other_tab() { _ = save_any_record(voyage) }
-  saved.save_refused_record()
+  if not yield_to_other_tab() { _ = best.save_record_of(voyage) }
+  best.save_refused_record()
 }
 
 fn show_welcome() {
@@ -238,7 +242,7 @@ fn brief(index: Size) {
 
 pub fn sound_alarm() {
   if yield_to_other_tab() or game.phase != :briefing { return }
-  if saved.mark_seen(@attempt.number, @level_index) { @attempt.is_replay = true }
+  if sightings.mark_seen(@attempt.number, @level_index) { @attempt.is_replay = true }
   game.open_shutters()
 }
 

@@ -2,6 +2,7 @@ import test_tabs { BrowserTab, css, open_blank_tab, role, wait }
 
 import ./helpers {
   brace, click_cell, expect_crew_in, open_briefing, open_deck, open_page, open_shutters,
+  settings_key,
 }
 import ./rules/cell { Cell }
 import ./rules/link { voyage_number }
@@ -79,7 +80,7 @@ test "a practice voyage sets no record, and its challenge says what it was" {
   play_for_a_hundred(tab)
   brace(tab)
   tab.click("Finish the voyage")
-  expect not tab.is_visible("Your best yet") and tab.stored(:local, "safest-spot") is none
+  expect not tab.is_visible("Your best yet") and tab.stored(:local, settings_key) is none
   tab.click("Copy a challenge for a friend")
   expect (tab.copied() else "").contains(
     "100 of 600 in Safest Spot on the Ship, with no countdown."
@@ -92,7 +93,7 @@ test "a total is a record only if it beats the one that another tab sets meanwhi
   tab = open_briefing()
   tab.resize(390, 760)
   play_for_a_hundred(tab)
-  tab.store(:local, "safest-spot", "\{\"best_total\":{other}}", is_heard: false)
+  tab.store(:local, settings_key, "\{\"best_total\":{other}}", is_heard: false)
   brace(tab)
   tab.click("Finish the voyage")
   expect tab.is_visible("Your best yet") == (other < 100)

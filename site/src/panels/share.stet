@@ -6,12 +6,12 @@ import ../rules/challenge { Challenge }
 import ../rules/levels { top_total }
 import ../rules/link { query_for }
 import ../rules/name { longest_name, tidy_name }
-import ../saved
+import ../stored/settings
 import ../voyage
 import ../wording { manner }
 
 pub view Share() {
-  var name = saved.name
+  var name = settings.name
 
   // The field shows the tidied name only once it's left, so that a space can be typed.
   <label class="signature">
@@ -21,7 +21,7 @@ pub view Share() {
       autocomplete="nickname"
       dir="auto"
       value={edit @name}
-      on.input={saved.set_name(value)}
+      on.input={settings.set_name(value)}
       on.change={@name = tidy_name(value)}
     />
   </label>

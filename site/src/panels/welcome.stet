@@ -1,14 +1,16 @@
 // The first screen. The deck beside it is already solved, so that it explains the game.
 import ../rules/levels { top_total }
 import ../rules/rival { Rival }
-import ../saved
+import ../stored/best
+import ../stored/kept
+import ../stored/sightings
 import ../voyage
 import ../wording { manner }
 import ./legend { Legend }
 import ./probe { Probe }
 
 pub view Welcome() {
-  live can_continue = saved.bookmark is some(kept) and kept.stage is not :finished
+  live can_continue = kept.bookmark is some(bookmark) and bookmark.stage is not :finished
   var todays_number = voyage.todays_number()
 
   task follow_the_date {
@@ -22,9 +24,9 @@ pub view Welcome() {
     "A solar flare is coming, and you have " <b>"ten seconds"</b> " to hide the crew. "
     "Every meter of water halves a beam, so look for tiles where the tanks line up."
   </p>
-  if @can_continue and saved.bookmark is some(kept) {
+  if @can_continue and kept.bookmark is some(bookmark) {
     <button class="go" on.click={voyage.resume()}>
-      "Continue voyage {kept.attempt.number} at flare {kept.logged.size + 1}"
+      "Continue voyage {bookmark.attempt.number} at flare {bookmark.logged.size + 1}"
     </button>
   }
   match voyage.invitation {
@@ -46,8 +48,8 @@ pub view Welcome() {
   </button>
   <ReplayNote number={@todays_number} name="Today's voyage"/>
   <button on.click={voyage.start_random()}>"Play a random voyage"</button>
-  if not @can_continue and saved.bookmark is some(kept) {
-    <button on.click={voyage.resume()}>"Open the log of voyage {kept.attempt.number}"</button>
+  if not @can_continue and kept.bookmark is some(bookmark) {
+    <button on.click={voyage.resume()}>"Open the log of voyage {bookmark.attempt.number}"</button>
   }
   <label>
     <input
@@ -58,8 +60,8 @@ pub view Welcome() {
     />
     "Practice with no countdown"
   </label>
-  if saved.best_total > 0 {
-    <p class="hint">"Your best voyage: {saved.best_total} of {top_total}"</p>
+  if best.total > 0 {
+    <p class="hint">"Your best voyage: {best.total} of {top_total}"</p>
   }
   <Probe/>
   <Legend/>
@@ -77,11 +79,11 @@ view ChallengeOffer(rival: Rival, is_main: Bool) {
     <bdi>{rival.name()}</bdi> " scored " <b>"{rival.total_score()}"</b>
     " of {top_total}{manner(rival.is_practice(), rival.is_replay())}."
   </p>
-  if saved.bookmark is some(kept) and kept.attempt.number == number {
+  if kept.bookmark is some(bookmark) and bookmark.attempt.number == number {
     <button on.click={voyage.resume(newcomer: rival)}>
       <span>
         "Bring " <bdi>{rival.name()}</bdi> " into your voyage"
-        if saved.rival is some(earlier) and earlier != rival {
+        if kept.rival is some(earlier) and earlier != rival {
           ", in place of " <bdi>{earlier.name()}</bdi>
         }
       </span>
@@ -94,7 +96,7 @@ view ChallengeOffer(rival: Rival, is_main: Bool) {
 }
 
 view ReplayNote(number: Int, name: Str) {
-  if saved.has_seen(number, 0) {
+  if sightings.has_seen(number, 0) {
     <p class="replay">"{name} would be a replay, and set no record."</p>
   }
 }
