@@ -2,8 +2,10 @@ import icons { Icon }
 import widgets/dialog
 import widgets/toasts
 
+import ./controls
 import ./game
 import ./keys
+import ./leaving
 import ./panels/briefing { AlarmButton, Briefing }
 import ./panels/log { ShipsLog }
 import ./panels/results { Results }
@@ -21,6 +23,7 @@ import ./stored/best
 import ./stored/kept
 import ./stored/settings
 import ./stored/sightings
+import ./tabs
 import ./voyage
 
 // No handler can go round the clock to move someone. The first screen's example is never played.
@@ -30,10 +33,14 @@ claim never uses Round.send except [Play.send, shipyard.solved_example]
 // bookmark.
 claim never uses Play.new except [voyage.brief, Bookmark.restore]
 claim never uses game.resume except [voyage.resume]
+claim never uses voyage.resume except [controls.resume]
 claim before voyage.brief(_) { Logbook.new called or Logbook.record returned true }
 
 // No shutters open without that being remembered.
 claim before Play.open_shutters(_) { sightings.mark_seen called }
+
+// A tab looks for another's changes before it keeps its own voyage.
+claim before kept.store(_, _) { tabs.is_overtaken returned false }
 
 // The only total that's saved as a record is one that the rules allow.
 claim before best.save_if_higher(total) {
@@ -66,7 +73,7 @@ view Masthead() {
   <header class="masthead" class.large={voyage.screen == :welcome}>
     <h1>"Safest Spot on the Ship"</h1>
     if voyage.screen != :welcome {
-      <button class="ghost icon" aria-label="Back to the start" on.click={voyage.leave()}>
+      <button class="ghost icon" aria-label="Back to the start" on.click={leaving.go_home()}>
         <Icon name={icons.house}/>
       </button>
     }

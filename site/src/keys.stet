@@ -4,9 +4,9 @@ import page
 import widgets/shortcuts { Command }
 
 import ./cast { character }
+import ./controls
 import ./game
 import ./rules/arrows { Arrow }
-import ./voyage
 
 pub type Order = step(Arrow) | select(member: Size) | send | send_back | brace | go_on
 
@@ -44,6 +44,6 @@ pub fn press(event: KeyEvent) {
     :send => if not event.repeat and game.cursor is some(cell) { game.send_selected(cell) }
     :send_back => if not event.repeat { game.send_back(game.selected) }
     :brace => game.end_warning()
-    :go_on => voyage.go_on()
+    :go_on => controls.go_on()
   }
 }

@@ -5,7 +5,7 @@ import ./helpers {
   settings_key,
 }
 import ./rules/cell { Cell }
-import ./rules/link { voyage_number }
+import ./rules/link { invitation_in, voyage_number }
 
 with test_tabs
 

@@ -2,6 +2,7 @@
 import widgets/shortcuts
 
 import ../cast { character }
+import ../controls
 import ../game
 import ../keys
 import ../rules/play { warning_seconds }
@@ -16,7 +17,7 @@ pub view AlarmButton() {
         <Portrait who={character(member)} mood={:cheerful}/>
       }
     </div>
-    <button class="go" autofocus on.click={voyage.sound_alarm()}>"Open the shutters"</button>
+    <button class="go" autofocus on.click={controls.sound_alarm()}>"Open the shutters"</button>
   </div>
 }
 

@@ -2,8 +2,10 @@
 import fields { Fields }
 import extra/data_table
 
+import ../controls
 import ../rules/levels { levels, top_total }
 import ../rules/score { Score }
+import ../stored/best
 import ../voyage
 import ../wording { rank_title }
 import ./probe { Probe }
@@ -17,6 +19,8 @@ pub data Line { level_index: Size, score: Score }
 pub Line is Fields
 
 pub view ShipsLog() {
+  live is_best_yet = voyage.attempt.is_record and voyage.total_score >= best.total
+
   <hgroup>
     <h2>{rank_title(voyage.total_score / levels.size)}</h2>
     <p>
@@ -25,13 +29,13 @@ pub view ShipsLog() {
   </hgroup>
   <div class="row">
     <p class="total"><b>"{voyage.total_score}"</b>" of {top_total}"</p>
-    if voyage.is_best_yet { <span class="badge success end">"Your best yet"</span> }
+    if @is_best_yet { <span class="badge success end">"Your best yet"</span> }
     if voyage.is_replay { <span class="badge warning end">"A replay: no record"</span> }
   </div>
   <VoyageWinner/>
   <Share/>
   <Flares/>
-  <button class="go" on.click={voyage.start_random()}>"Play another voyage"</button>
+  <button class="go" on.click={controls.start_random()}>"Play another voyage"</button>
   <Probe/>
   <section id="look-back" aria-label="Looking back">
     <h3>"Flare {voyage.level_index + 1}: {voyage.level.title}"</h3>

@@ -2,6 +2,7 @@
 import extra/data_table
 
 import ../cast { character, mood_after }
+import ../controls
 import ../game
 import ../rules/comparison { Comparison, Spot, compare }
 import ../voyage
@@ -22,7 +23,7 @@ pub view Results() {
     <div><dt>"Score"</dt><dd>"{game.outcome.score}"</dd></div>
   </dl>
   <FlareWinner/>
-  <button class="go" on.click={voyage.go_on()}>
+  <button class="go" on.click={controls.go_on()}>
     if voyage.is_last_flare { "Finish the voyage" } else { "Next flare" }
   </button>
   <Comparisons/>

@@ -1,22 +1,22 @@
 // The first screen. The deck beside it is already solved, so that it explains the game.
+import ../controls
 import ../rules/levels { top_total }
 import ../rules/rival { Rival }
 import ../stored/best
 import ../stored/kept
 import ../stored/sightings
-import ../voyage
 import ../wording { manner }
 import ./legend { Legend }
 import ./probe { Probe }
 
 pub view Welcome() {
   live can_continue = kept.bookmark is some(bookmark) and bookmark.stage is not :finished
-  var todays_number = voyage.todays_number()
+  var todays_number = controls.todays_number()
 
   task follow_the_date {
     loop {
       await sleep(1s)
-      @todays_number = voyage.todays_number()
+      @todays_number = controls.todays_number()
     }
   }
 
@@ -25,11 +25,11 @@ pub view Welcome() {
     "Every meter of water halves a beam, so look for tiles where the tanks line up."
   </p>
   if @can_continue and kept.bookmark is some(bookmark) {
-    <button class="go" on.click={voyage.resume()}>
+    <button class="go" on.click={controls.resume()}>
       "Continue voyage {bookmark.attempt.number} at flare {bookmark.logged.size + 1}"
     </button>
   }
-  match voyage.invitation {
+  match controls.invitation {
     :nothing => {}
     :voyage(number) => <LinkedVoyage number={number} is_main={not @can_continue}/>
     :challenge(rival) => <ChallengeOffer rival={rival} is_main={not @can_continue}/>
@@ -41,22 +41,22 @@ pub view Welcome() {
     }
   }
   <button
-    class.go={not @can_continue and voyage.invitation is :nothing | :damaged(none)}
-    on.click={voyage.start_todays()}
+    class.go={not @can_continue and controls.invitation is :nothing | :damaged(none)}
+    on.click={controls.start_todays()}
   >
     "Play today's voyage"
   </button>
   <ReplayNote number={@todays_number} name="Today's voyage"/>
-  <button on.click={voyage.start_random()}>"Play a random voyage"</button>
+  <button on.click={controls.start_random()}>"Play a random voyage"</button>
   if not @can_continue and kept.bookmark is some(bookmark) {
-    <button on.click={voyage.resume()}>"Open the log of voyage {bookmark.attempt.number}"</button>
+    <button on.click={controls.resume()}>"Open the log of voyage {bookmark.attempt.number}"</button>
   }
   <label>
     <input
       type="checkbox"
       role="switch"
-      checked={voyage.wants_practice}
-      on.change={voyage.set_practice(checked)}
+      checked={controls.wants_practice}
+      on.change={controls.set_practice(checked)}
     />
     "Practice with no countdown"
   </label>
@@ -68,7 +68,7 @@ pub view Welcome() {
 }
 
 view LinkedVoyage(number: Int, is_main: Bool) {
-  <button class.go={is_main} on.click={voyage.start(number)}>"Play voyage {number}"</button>
+  <button class.go={is_main} on.click={controls.start(number)}>"Play voyage {number}"</button>
   <ReplayNote number={number} name="Voyage {number}"/>
 }
 
@@ -80,7 +80,7 @@ view ChallengeOffer(rival: Rival, is_main: Bool) {
     " of {top_total}{manner(rival.is_practice(), rival.is_replay())}."
   </p>
   if kept.bookmark is some(bookmark) and bookmark.attempt.number == number {
-    <button on.click={voyage.resume(newcomer: rival)}>
+    <button on.click={controls.resume(newcomer: rival)}>
       <span>
         "Bring " <bdi>{rival.name()}</bdi> " into your voyage"
         if kept.rival is some(earlier) and earlier != rival {
@@ -89,7 +89,7 @@ view ChallengeOffer(rival: Rival, is_main: Bool) {
       </span>
     </button>
   }
-  <button class.go={is_main} on.click={voyage.start(number, against: rival)}>
+  <button class.go={is_main} on.click={controls.start(number, against: rival)}>
     <span>"Play voyage {number} against " <bdi>{rival.name()}</bdi></span>
   </button>
   <ReplayNote number={number} name="Voyage {number}"/>

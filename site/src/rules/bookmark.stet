@@ -42,8 +42,8 @@ pub fn Bookmark.after_leaving(self) -> Bookmark {
   }
 }
 
-// Whether the voyage is unfinished, and would have a score if it were continued.
-pub fn Bookmark.has_scores_to_lose(self) -> Bool {
+// This counts a score that it would have as soon as it was continued.
+pub fn Bookmark.is_unfinished_with_score(self) -> Bool {
   match @after_leaving().stage {
     :briefing | :hiding(_) => not @logged.is_empty()
     :struck(_) => true

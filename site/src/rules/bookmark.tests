@@ -56,13 +56,13 @@ test "a voyage can't finish early, run to a seventh flare or have a number below
 
 test "an unfinished voyage has a score to lose once a flare has struck, or would on leaving" {
   crew = my_spots[0]
-  expect not after_flares(0, :briefing).has_scores_to_lose()
-  expect not after_flares(0, :hiding(crew), practice).has_scores_to_lose()
-  expect after_flares(0, :hiding(crew)).has_scores_to_lose()
-  expect after_flares(0, :struck(crew), practice).has_scores_to_lose()
-  expect after_flares(1, :briefing).has_scores_to_lose()
-  expect after_flares(5, :struck(my_spots[5])).has_scores_to_lose()
-  expect not after_flares(6, :finished).has_scores_to_lose()
+  expect not after_flares(0, :briefing).is_unfinished_with_score()
+  expect not after_flares(0, :hiding(crew), practice).is_unfinished_with_score()
+  expect after_flares(0, :hiding(crew)).is_unfinished_with_score()
+  expect after_flares(0, :struck(crew), practice).is_unfinished_with_score()
+  expect after_flares(1, :briefing).is_unfinished_with_score()
+  expect after_flares(5, :struck(my_spots[5])).is_unfinished_with_score()
+  expect not after_flares(6, :finished).is_unfinished_with_score()
 }
 
 test "a total counts for a record once a timed first try's sixth flare has struck" {
