@@ -1,7 +1,7 @@
 import test_tabs { BrowserTab, css }
 
 import ./helpers {
-  brace, open_against_comet, open_challenge, open_deck, open_page, open_shutters, pixel_of,
+  brace, open_against_comet, open_challenge, open_link, open_shutters, open_warning, pixel_of,
   play_flare, play_flares, store_voyage,
 }
 import ./rules/challenge { Challenge }
@@ -10,7 +10,7 @@ import ./rules/samples { cells, comet, my_spots, other_spots }
 with test_tabs
 
 test "on a small phone, the deck and its controls are on the screen together" {
-  tab = open_page("/?voyage=1")
+  tab = open_link(1, :desktop)
   tab.resize(360, 700)
   expect not tab.overflows_horizontally(css("html"))
   tab.click("Play voyage 1")
@@ -23,13 +23,12 @@ test "on a small phone, the deck and its controls are on the screen together" {
 
 test "clicking and typing at random breaks nothing" {
   set_time_limit(5m)
-  tab = open_deck()
-  tab.resize(390, 760)
+  tab = open_warning(1, :phone)
   tab.run_random_steps(40)
 }
 
 test "a short, narrow window cuts off none of the results" {
-  tab = open_deck()
+  tab = open_warning(1, :desktop)
   brace(tab)
   tab.resize(568, 320)
   expect not tab.overflows_horizontally(css("html, .panel, .ledger"))
@@ -37,7 +36,7 @@ test "a short, narrow window cuts off none of the results" {
 
 test "the results fit a window of any shape that's at least 320 pixels wide" {
   set_time_limit(2m)
-  tab = open_deck()
+  tab = open_warning(1, :desktop)
   brace(tab)
   var too_tight = List<Text>()
   for width in [320, 480, 576, 577, 900] {
@@ -63,7 +62,7 @@ fn expect_sums_beside_e8(tab: BrowserTab) {
 
 test "on a phone, a tapped tile and its sums are in view together, in the results and the log" {
   set_time_limit(10m)
-  tab = open_against_comet()
+  tab = open_against_comet(:phone)
   play_flares(tab, my_spots[..5])
   play_flare(tab, my_spots[5])
   expect_sums_beside_e8(tab)
@@ -76,7 +75,7 @@ test "on a phone, a tapped tile and its sums are in view together, in the result
 test "the widest name fits the first screen, the results and the log of a narrow phone" {
   set_time_limit(3m)
   name = "W".repeat(20)
-  tab = open_challenge(Challenge { ..comet, name, is_practice: true, is_replay: true })
+  tab = open_challenge(Challenge { ..comet, name, is_practice: true, is_replay: true }, :phone)
   tab.resize(320, 640)
   store_voyage(tab, other_spots[..5], :struck(other_spots[5]))
   for label in ["Bring {name} into your voyage", "Finish the voyage", "Back to the start"] {

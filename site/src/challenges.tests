@@ -12,7 +12,7 @@ import ./rules/samples { cells, comet, comet_with, my_spots }
 with test_tabs
 
 test "a challenge is offered with its total, and opening it keeps nothing" {
-  tab = open_challenge(comet)
+  tab = open_challenge(comet, :phone)
   expect tab.texts(css(".challenge, .go"))
     == ["Comet scored 534 of 600.", "Play voyage 4242 against Comet"]
   expect tab.count(css(".replay, .hint, .damaged")) == 0 and tab.stored_keys(:local).is_empty()
@@ -27,7 +27,7 @@ test "a challenge is offered with its total, and opening it keeps nothing" {
 
 test "a damaged challenge offers its voyage with no rival, and changes nothing that's kept" {
   set_time_limit(5m)
-  tab = open_after_flares(1)
+  tab = open_after_flares(4242, :phone, my_spots[..1])
   tab.store(:local, settings_key, `{"best_total":321}`)
   before = tab.stored_keys(:local).map(key => tab.stored(:local, key))
   visit(tab, "/?voyage=4242")
@@ -57,7 +57,7 @@ test "a damaged challenge offers its voyage with no rival, and changes nothing t
 
 test "a voyage that isn't started from the challenge has no rival" {
   set_time_limit(3m)
-  tab = open_challenge(comet)
+  tab = open_challenge(comet, :phone)
   for label in ["Play voyage 4242 against Comet", "Back to the start", "Play today's voyage"] {
     tab.click(label)
   }
@@ -68,7 +68,7 @@ test "a voyage that isn't started from the challenge has no rival" {
 
 test "the log's challenge has my spots and my name, which is tidied and remembered" {
   set_time_limit(3m)
-  tab = open_link()
+  tab = open_link(4242, :phone)
   tab.store(:local, settings_key, `{"best_total":590}`)
   store_voyage(tab, my_spots, :finished)
   tab.click("Open the log of voyage 4242")

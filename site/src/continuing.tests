@@ -3,7 +3,7 @@ import test_tabs { BrowserTab, css, open_blank_tab, role, wait }
 
 import ./helpers {
   click_cell, continue_at, dose_and_score, expect_crew_in, open_after_flares, open_briefing,
-  open_link, open_shutters, play_flare, play_flares, reload, visit,
+  open_link, open_shutters, open_warning, play_flare, play_flares, reload, visit,
 }
 import ./rules/samples { cells, my_spots }
 
@@ -22,7 +22,7 @@ fn leave(tab: BrowserTab, exit: Exit) {
 
 test "a voyage survives a reload at every briefing, at all of its results and at its log" {
   set_time_limit(10m)
-  tab = open_after_flares(0)
+  tab = open_briefing(4242, :phone)
   for index, spots in my_spots {
     leave(tab, :reload)
     expect tab.texts(css(".go")) == ["Continue voyage 4242 at flare {index + 1}"]
@@ -55,8 +55,7 @@ test "a voyage survives a reload at every briefing, at all of its results and at
 test "a timed flare that's left has struck with the crew where they stood" {
   set_time_limit(3m)
   exit = each(Exit.reload, Exit.home)
-  tab = open_after_flares(0)
-  open_shutters(tab)
+  tab = open_warning(4242, :phone)
   click_cell(tab, cells("G10")[0])
   wait(4250ms)
   expect tab.texts(role(:timer)) == ["6"]
@@ -69,7 +68,7 @@ test "a timed flare that's left has struck with the crew where they stood" {
 
 test "a reload as the shutters begin to open buys no second look" {
   set_time_limit(3m)
-  tab = open_after_flares(0)
+  tab = open_briefing(4242, :phone)
   tab.click("Open the shutters")
   leave(tab, :reload)
   continue_at(tab, 1)
@@ -78,7 +77,7 @@ test "a reload as the shutters begin to open buys no second look" {
 
 test "practice continues as practice, and asks for whoever hasn't moved" {
   set_time_limit(3m)
-  tab = open_link()
+  tab = open_link(4242, :phone)
   tab.click("Practice with no countdown")
   tab.click("Play voyage 4242")
   open_shutters(tab)
@@ -96,7 +95,7 @@ test "practice continues as practice, and asks for whoever hasn't moved" {
 }
 
 test "a timed voyage continues as timed, whatever the switch says" {
-  tab = open_after_flares(0)
+  tab = open_briefing(4242, :phone)
   leave(tab, :home)
   tab.click("Practice with no countdown")
   continue_at(tab, 1)
@@ -111,11 +110,11 @@ test "today's voyage can be continued on a later day" {
   tab.visit("/")
   tab.click("Play today's voyage")
   tab.close()
-  expect open_link().texts(css(".go")) == ["Continue voyage 20270228 at flare 1"]
+  expect open_link(4242, :phone).texts(css(".go")) == ["Continue voyage 20270228 at flare 1"]
 }
 
 test "the largest number is kept exactly" {
-  tab = open_briefing(Int.max_value())
+  tab = open_briefing(Int.max_value(), :desktop)
   leave(tab, :reload)
   tab.resize(320, 640)
   expect tab.texts(css(".go")) == ["Continue voyage {Int.max_value()} at flare 1"]
@@ -124,7 +123,7 @@ test "the largest number is kept exactly" {
 
 test "a link to another voyage offers both, and asks before it replaces the kept one" {
   set_time_limit(10m)
-  tab = open_after_flares(2)
+  tab = open_after_flares(4242, :phone, my_spots[..2])
   tab.visit("/?voyage=7")
   tab.set_frame_rate(4)
   expect tab.texts(css(".go")) == ["Continue voyage 4242 at flare 3"]
@@ -138,7 +137,7 @@ test "a link to another voyage offers both, and asks before it replaces the kept
 
 test "every way of starting a voyage asks, and a yes replaces the kept one" {
   set_time_limit(3m)
-  tab = open_after_flares(1)
+  tab = open_after_flares(4242, :phone, my_spots[..1])
   leave(tab, :home)
   for label in ["Play voyage 4242", "Play a random voyage"] {
     tab.click(label)

@@ -3,8 +3,8 @@ import random
 import test_tabs { BrowserTab, css, wait }
 
 import ./helpers {
-  brace, dose_and_score, expect_crew_in, open_after_flares, open_link, open_shutters, pixel_of,
-  touch,
+  brace, dose_and_score, expect_crew_in, open_briefing, open_link, open_shutters, open_warning,
+  pixel_of, touch,
 }
 import ./rules/cell { Cell }
 import ./rules/samples { cells }
@@ -14,12 +14,6 @@ with test_tabs
 const bottom_left_corner = Cell(-8, 8)
 
 fn tile(name: Str) -> Cell { cells(name)[0] }
-
-fn open_warning() -> BrowserTab {
-  tab = open_after_flares(0)
-  open_shutters(tab)
-  tab
-}
 
 fn slide(tab: BrowserTab, cell: Cell, finger: Int) {
   pixel = pixel_of(tab, cell.center())
@@ -34,7 +28,7 @@ test "two taps that overlap both count, in the order that they lift" {
     ("G10", [1, 2], "G10 H12", "115.9", "51"),
   )
 
-  tab = open_warning()
+  tab = open_warning(4242, :phone)
   touch(tab, tile("G10"), finger: 1)
   touch(tab, tile(second_tile), finger: 2)
   for finger in lifts { tab.finger_up(finger) }
@@ -45,7 +39,7 @@ test "two taps that overlap both count, in the order that they lift" {
 
 test "a resting thumb stops no tap, whether it lifts before the flare or after" {
   set_time_limit(3m)
-  tab = open_warning()
+  tab = open_warning(4242, :phone)
   touch(tab, bottom_left_corner)
   for cell in cells("G10 H8") {
     touch(tab, cell, finger: 2)
@@ -60,7 +54,7 @@ test "a resting thumb stops no tap, whether it lifts before the flare or after" 
 }
 
 test "a thumb that lands as the shutters open, and then slips, stops no tap and moves nobody" {
-  tab = open_after_flares(0)
+  tab = open_briefing(4242, :phone)
   tab.click("Open the shutters")
   touch(tab, bottom_left_corner)
   wait(1s)
@@ -71,7 +65,7 @@ test "a thumb that lands as the shutters open, and then slips, stops no tap and 
 }
 
 test "a resting thumb doesn't stop another finger from pointing" {
-  tab = open_warning()
+  tab = open_warning(4242, :phone)
   touch(tab, tile("G10"), finger: 1)
   touch(tab, bottom_left_corner, finger: 2)
   slide(tab, Cell(-7, 8), finger: 2)
@@ -81,7 +75,7 @@ test "a resting thumb doesn't stop another finger from pointing" {
 
 // Vega has been dropped in G10, and the second finger still holds Bolt over L6.
 fn carry_both() -> BrowserTab {
-  tab = open_warning()
+  tab = open_warning(4242, :phone)
   touch(tab, tile("D12"), finger: 1)
   touch(tab, tile("H12"), finger: 2)
   expect tab.texts(css(`.roster [aria-pressed="true"]`)) == ["Bolt"]
@@ -123,7 +117,7 @@ data Finger { over: Cell, carried: Size? }
 test "in any mix of fingers, each lift moves just whom it should, and no cell holds two" {
   set_time_limit(5m)
   var rng = random.new(each(1, 2, 3))
-  tab = open_link()
+  tab = open_link(4242, :phone)
   for label in ["Practice with no countdown", "Play voyage 4242"] { tab.click(label) }
   open_shutters(tab)
 

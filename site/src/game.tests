@@ -1,6 +1,6 @@
 import test_tabs { becomes_true, css, role, wait }
 
-import ./helpers { click_cell, color_at, expect_crew_in, open_briefing, open_deck, water_color }
+import ./helpers { click_cell, color_at, expect_crew_in, open_briefing, open_warning, water_color }
 
 with test_tabs
 
@@ -8,7 +8,7 @@ const first = shipyard.build_round(1, 0)
 const best = first.outcome().best
 
 test "the deck is hidden, and no time runs, until the shutters open" {
-  tab = open_briefing()
+  tab = open_briefing(1, :desktop)
   wait(11s)
   expect tab.texts(css(".figures dd")) == ["2", "2", "10"]
   expect first.deck.tanks.all(tank => color_at(tab, tank.center) != water_color)
@@ -17,7 +17,7 @@ test "the deck is hidden, and no time runs, until the shutters open" {
 }
 
 test "the flare strikes after ten seconds, and finds the crew where they stood" {
-  tab = open_deck()
+  tab = open_warning(1, :desktop)
   wait(9500ms)
   expect tab.texts(role(:timer)) == ["1"]
   wait(750ms)
@@ -27,7 +27,7 @@ test "the flare strikes after ten seconds, and finds the crew where they stood" 
 }
 
 test "bracing ends the warning early, and nobody can move after that" {
-  tab = open_deck()
+  tab = open_warning(1, :desktop)
   for cell in best { click_cell(tab, cell) }
   tab.click("Brace now")
   click_cell(tab, first.crew[0])
@@ -38,7 +38,7 @@ test "bracing ends the warning early, and nobody can move after that" {
 }
 
 test "the countdown waits while the tab is hidden" {
-  tab = open_deck()
+  tab = open_warning(1, :desktop)
   wait(2250ms)
   tab.hide()
   wait(1m)
@@ -48,7 +48,7 @@ test "the countdown waits while the tab is hidden" {
 }
 
 test "a double click on the shutters' button moves nobody" {
-  tab = open_briefing()
+  tab = open_briefing(1, :desktop)
   tab.double_click("Open the shutters")
   wait(1s)
   expect_crew_in(tab, first.crew)
@@ -56,7 +56,7 @@ test "a double click on the shutters' button moves nobody" {
 }
 
 test "a slow device gets no extra time" {
-  tab = open_deck()
+  tab = open_warning(1, :desktop)
   tab.set_frame_rate(1)
   wait(11500ms)
   expect tab.texts(role(:timer)) == ["Flare!"]
@@ -66,8 +66,7 @@ test "at any frame rate, the warning lasts for ten seconds in view" {
   set_time_limit(3m)
   (rate, time_hidden) = (each(1, 3, 7), each(0s, 2s, 1m))
   frame = 1s / rate
-  tab = open_briefing()
-  tab.resize(390, 760)
+  tab = open_briefing(1, :phone)
   tab.set_frame_rate(rate)
   tab.click("Open the shutters")
   expect becomes_true(3s, () => tab.is_enabled("Brace now"))

@@ -2,8 +2,8 @@
 import test_tabs { BrowserTab, css, role, wait }
 
 import ./helpers {
-  brace, click_cell, continue_at, copy_link, dose_and_score, open_link, reload, drag,
-  expect_crew_in, open_after_flares, open_last_warning, open_shutters, pixel_of, point_at,
+  brace, click_cell, continue_at, copy_link, dose_and_score, drag, expect_crew_in, open_briefing,
+  open_link, open_shutters, open_warning, open_warning_against_comet, pixel_of, point_at, reload,
 }
 import ./rules/link { invitation_in }
 import ./rules/samples { best_spots, cells }
@@ -14,18 +14,12 @@ fn pick(tab: BrowserTab, names: Str) {
   for cell in cells(names) { click_cell(tab, cell) }
 }
 
-fn open_warning() -> BrowserTab {
-  tab = open_after_flares(0)
-  open_shutters(tab)
-  tab
-}
-
 fn back_tiles(tab: BrowserTab) -> List<Text> { tab.texts(css(".back")) }
 fn notice(tab: BrowserTab) -> Text { tab.texts(css(".notice"))[0] }
 fn selected(tab: BrowserTab) -> Text { tab.texts(css(`.roster [aria-pressed="true"]`))[0] }
 
 test "one press takes back a slip" {
-  tab = open_warning()
+  tab = open_warning(4242, :phone)
   pick(tab, "G10 H8 L6")
   expect back_tiles(tab) == ["D12", "H8"]
   tab.click("Send Bolt back to H8")
@@ -35,7 +29,7 @@ test "one press takes back a slip" {
 }
 
 test "a second press returns them" {
-  tab = open_warning()
+  tab = open_warning(4242, :phone)
   pick(tab, "G10 H8 L6")
   tab.click("Send Bolt back to H8")
   tab.click("Send Bolt back to L6")
@@ -46,7 +40,7 @@ test "a second press returns them" {
 }
 
 test "whoever goes back takes the next pick, and then the selection goes on" {
-  tab = open_warning()
+  tab = open_warning(4242, :phone)
   pick(tab, "L6")
   expect selected(tab) == "Bolt"
   tab.click("Send Vega back to D12")
@@ -60,7 +54,7 @@ test "whoever goes back takes the next pick, and then the selection goes on" {
 }
 
 test "a pick that moves nobody leaves the buttons as they were" {
-  tab = open_warning()
+  tab = open_warning(4242, :phone)
   expect tab.is_disabled("Vega has nowhere to go back to")
   pick(tab, "G10 F7 G10 H12")
   drag(tab, cells("G10")[0], cells("H12")[0])
@@ -69,7 +63,7 @@ test "a pick that moves nobody leaves the buttons as they were" {
 }
 
 test "if a crewmate has taken the tile, a press says so, and works once it's empty" {
-  tab = open_warning()
+  tab = open_warning(4242, :phone)
   pick(tab, "G10 D12")
   tab.click("Send Vega back to D12")
   expect notice(tab) == "Bolt is already there." and selected(tab) == "Bolt"
@@ -81,7 +75,7 @@ test "if a crewmate has taken the tile, a press says so, and works once it's emp
 }
 
 test "Enter still hides someone after a click on a back button" {
-  tab = open_warning()
+  tab = open_warning(4242, :phone)
   pick(tab, "L6")
   tab.click("Send Vega back to D12")
   point_at(tab, cells("G10")[0])
@@ -90,7 +84,7 @@ test "Enter still hides someone after a click on a back button" {
 }
 
 test "Enter on a back button counts once if it's held, and a second press returns them" {
-  tab = open_warning()
+  tab = open_warning(4242, :phone)
   pick(tab, "L6")
   tab.focus("Send Vega back to D12")
   tab.key_down("enter")
@@ -102,7 +96,7 @@ test "Enter on a back button counts once if it's held, and a second press return
 }
 
 test "U is listed with the other keys" {
-  tab = open_after_flares(0)
+  tab = open_briefing(4242, :phone)
   tab.resize(1280, 720)
   tab.click(css("summary"))
   labels = tab.texts(css(".shortcuts dt"))
@@ -111,7 +105,7 @@ test "U is listed with the other keys" {
 }
 
 test "U only says so if there's nowhere to go back to, and counts once if it's held" {
-  tab = open_warning()
+  tab = open_warning(4242, :phone)
   expect tab.count(css(".back:disabled")) == 2
   tab.press("u")
   expect notice(tab) == "Vega has nowhere to go back to."
@@ -132,7 +126,7 @@ test "U only says so if there's nowhere to go back to, and counts once if it's h
 
 test "going back adds no time, and nobody goes back outside the warning" {
   set_time_limit(3m)
-  tab = open_warning()
+  tab = open_warning(4242, :phone)
   pick(tab, "G10 H8 L6")
   wait(9s)
   expect tab.texts(role(:timer)) == ["1"]
@@ -170,14 +164,14 @@ fn go_back_and_continue(tab: BrowserTab) {
 
 test "a timed flare continues at the results of where they went back to" {
   set_time_limit(3m)
-  tab = open_link()
+  tab = open_link(4242, :phone)
   go_back_and_continue(tab)
   expect dose_and_score(tab) == ("36.7", "100")
 }
 
 test "once practice is continued, nobody can go back until they move again" {
   set_time_limit(3m)
-  tab = open_link()
+  tab = open_link(4242, :phone)
   tab.click("Practice with no countdown")
   go_back_and_continue(tab)
   tab.press("u")
@@ -189,7 +183,7 @@ test "once practice is continued, nobody can go back until they move again" {
 
 test "on a phone, five back buttons stay in view and in place, and the challenge has the last spots" {
   set_time_limit(3m)
-  tab = open_last_warning()
+  tab = open_warning_against_comet(flare: 6, :phone)
   controls = css("#deck, .roster button, .go")
   before = tab.bounding_boxes(controls)
   expect before.size == 12 and (before + [tab.bounding_box(css(".countdown"))]).all(box => {
@@ -220,7 +214,7 @@ test "on a phone, five back buttons stay in view and in place, and the challenge
 
 test "the back buttons leave room for the rest on a smaller phone, upright or on its side" {
   set_time_limit(3m)
-  tab = open_last_warning()
+  tab = open_warning_against_comet(flare: 6, :phone)
   pick(tab, "H13 G13 H10 K12 L11")
   for member, cell in cells("E8 D8 H5 F6 F7") {
     tab.press("{member + 1}")

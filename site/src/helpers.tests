@@ -54,41 +54,14 @@ pub fn expect_crew_in(tab: BrowserTab, cells: [Cell]) {
   }
 }
 
-// Fewer frames make the tests quicker.
-pub fn open_page(address: Str) -> BrowserTab {
-  tab = open_tab(address)
-  tab.set_frame_rate(4)
-  tab
-}
-
-pub fn open_briefing(voyage: Int = 1) -> BrowserTab {
-  tab = open_page("/?voyage={voyage}")
-  tab.click("Play voyage {voyage}")
-  tab
-}
-
 pub fn open_shutters(tab: BrowserTab) {
   tab.click("Open the shutters")
   expect becomes_true(1s, () => not tab.is_disabled("Brace now"))
 }
 
-// The first deck of a voyage, just as its warning begins.
-pub fn open_deck(voyage: Int = 1) -> BrowserTab {
-  tab = open_briefing(voyage)
-  open_shutters(tab)
-  tab
-}
-
 pub fn brace(tab: BrowserTab) {
   tab.click("Brace now")
   wait(2s)
-}
-
-// The link to voyage 4242, in a window that's small enough to draw quickly.
-pub fn open_link() -> BrowserTab {
-  tab = open_page("/?voyage=4242")
-  tab.resize(390, 760)
-  tab
 }
 
 pub fn reload(tab: BrowserTab) {
@@ -115,27 +88,6 @@ pub fn play_flares(tab: BrowserTab, flares: [List<Cell>]) {
   }
 }
 
-// Voyage 4242, once this many flares have been logged with the owner's spots.
-pub fn open_after_flares(count: Size) -> BrowserTab {
-  tab = open_link()
-  tab.click("Play voyage 4242")
-  play_flares(tab, my_spots[..count])
-  tab
-}
-
-pub fn open_challenge(sent: Challenge) -> BrowserTab {
-  tab = open_page("/?{query_for(sent)}")
-  tab.resize(390, 760)
-  tab
-}
-
-// The first briefing of voyage 4242, against Comet.
-pub fn open_against_comet() -> BrowserTab {
-  tab = open_challenge(comet)
-  tab.click("Play voyage 4242 against Comet")
-  tab
-}
-
 pub fn visit(tab: BrowserTab, address: Str) {
   tab.visit(address)
   tab.set_frame_rate(4)
@@ -145,15 +97,6 @@ pub fn visit(tab: BrowserTab, address: Str) {
 pub fn store_voyage(tab: BrowserTab, logged: [List<Cell>], stage: Stage) {
   attempt = Attempt { number: 4242, is_practice: false, is_replay: false }
   tab.store(:local, voyage_key, json.encode(Bookmark { attempt, logged, stage }))
-}
-
-// The last flare's warning, against Comet, at 390 by 760.
-pub fn open_last_warning() -> BrowserTab {
-  tab = open_challenge(comet)
-  store_voyage(tab, my_spots[..5], :briefing)
-  tab.click("Bring Comet into your voyage")
-  open_shutters(tab)
-  tab
 }
 
 pub fn dose_and_score(tab: BrowserTab) -> (Text, Text) {
@@ -176,4 +119,66 @@ pub fn rivals_cells(tab: BrowserTab, among: [Cell]) -> List<Cell> {
       offset => color_at(tab, cell.center().plus(offset)) == ring
     )
   })
+}
+
+// Opening a tab
+
+// A desktop's window is 1280 by 800. A phone's is 390 by 760, and is quicker to draw.
+pub type Device = desktop | phone
+
+pub fn open_page(address: Str, device: Device) -> BrowserTab {
+  tab = open_tab(address)
+
+  // Fewer frames make the tests quicker.
+  tab.set_frame_rate(4)
+  if device == :phone { tab.resize(390, 760) }
+  tab
+}
+
+// The first screen, from a link to this voyage.
+pub fn open_link(voyage: Int, device: Device) -> BrowserTab {
+  open_page("/?voyage={voyage}", device)
+}
+
+// The first briefing of a timed voyage.
+pub fn open_briefing(voyage: Int, device: Device) -> BrowserTab {
+  tab = open_link(voyage, device)
+  tab.click("Play voyage {voyage}")
+  tab
+}
+
+// The first deck of a timed voyage, just as its warning begins.
+pub fn open_warning(voyage: Int, device: Device) -> BrowserTab {
+  tab = open_briefing(voyage, device)
+  open_shutters(tab)
+  tab
+}
+
+// A timed voyage at the briefing that follows these flares, or at its log.
+pub fn open_after_flares(voyage: Int, device: Device, flares: [List<Cell>]) -> BrowserTab {
+  tab = open_briefing(voyage, device)
+  play_flares(tab, flares)
+  tab
+}
+
+// The first screen, from this challenge's link.
+pub fn open_challenge(sent: Challenge, device: Device) -> BrowserTab {
+  open_page("/?{query_for(sent)}", device)
+}
+
+// The first briefing of Comet's challenge, which is voyage 4242.
+pub fn open_against_comet(device: Device) -> BrowserTab {
+  tab = open_challenge(comet, device)
+  tab.click("Play voyage 4242 against Comet")
+  tab
+}
+
+// A warning in Comet's challenge, once the flares before it have been logged with the owner's
+// spots.
+pub fn open_warning_against_comet(flare: Size, device: Device) -> BrowserTab {
+  tab = open_challenge(comet, device)
+  store_voyage(tab, my_spots[..flare - 1], :briefing)
+  tab.click("Bring Comet into your voyage")
+  open_shutters(tab)
+  tab
 }

@@ -1,6 +1,6 @@
 import test_tabs { BrowserTab, css, role, wait }
 
-import ./helpers { brace, expect_crew_in, open_briefing, open_deck, open_page, point_at }
+import ./helpers { brace, expect_crew_in, open_briefing, open_page, open_warning, point_at }
 import ./rules/cell { Cell }
 
 with test_tabs
@@ -10,7 +10,7 @@ fn press_all(tab: BrowserTab, keys: Str) {
 }
 
 test "a flare can be played from start to finish by keyboard" {
-  tab = open_briefing()
+  tab = open_briefing(1, :desktop)
   tab.press("enter")
   wait(1s)
   press_all(tab, "2 down down enter up left left left left enter")
@@ -27,7 +27,7 @@ test "a flare can be played from start to finish by keyboard" {
 }
 
 test "no key moves anyone, or goes on, before or after the warning" {
-  tab = open_briefing()
+  tab = open_briefing(1, :desktop)
   start = [Cell(4, -5), Cell(4, 0)]
 
   // At each Enter the cursor is on a free cell: G9, then H7, and then C7.
@@ -46,20 +46,20 @@ test "no key moves anyone, or goes on, before or after the warning" {
 }
 
 test "the cursor stops at the hull, and a number with no crew member does nothing" {
-  tab = open_deck()
+  tab = open_warning(1, :desktop)
   press_all(tab, "5 up up up up up up up up enter")
   expect_crew_in(tab, [Cell(0, -6)])
 }
 
 test "the keys still work after someone is selected by their button" {
-  tab = open_deck()
+  tab = open_warning(1, :desktop)
   tab.click("Bolt")
   press_all(tab, "right enter")
   expect tab.is_visible("Bolt runs to H7.")
 }
 
 test "the first screen's deck can be probed, but not played" {
-  tab = open_page("/")
+  tab = open_page("/", :desktop)
   before = tab.attribute(css("#deck"), "aria-label")
   expect tab.texts(css(".probe h3")) == ["Dose in G8"]
   tab.focus(css("#deck"))
@@ -70,7 +70,7 @@ test "the first screen's deck can be probed, but not played" {
 }
 
 test "the probe isn't stuck on a tile that's alone in its row and column" {
-  tab = open_deck(voyage: 1511)
+  tab = open_warning(1511, :desktop)
   brace(tab)
   point_at(tab, Cell(6, -2))
   expect tab.texts(css(".probe h3")) == ["Dose in M5"]
@@ -81,7 +81,7 @@ test "the probe isn't stuck on a tile that's alone in its row and column" {
 }
 
 test "the keys still work after the alarm is muted" {
-  tab = open_deck()
+  tab = open_warning(1, :desktop)
   tab.click("Mute")
   press_all(tab, "right enter")
   expect tab.texts(css(".notice")) == ["Vega runs to H7."]
@@ -90,7 +90,7 @@ test "the keys still work after the alarm is muted" {
 
 test "no click beside the deck takes the keys away during the warning" {
   set_time_limit(3m)
-  tab = open_deck()
+  tab = open_warning(1, :desktop)
   staying = css(`.panel :is(h1, h2, p, button:not(.go, [aria-label="Back to the start"]))`)
   for box in tab.bounding_boxes(staying) {
     tab.point_at(css("main"), box.x + box.width / 2.0, box.y + box.height / 2.0)
@@ -104,7 +104,7 @@ test "no click beside the deck takes the keys away during the warning" {
 }
 
 test "during the warning, Enter presses the button that has the focus, or else hides someone" {
-  tab = open_deck()
+  tab = open_warning(1, :desktop)
   tab.press("right")
   tab.press_in("Mute", "enter")
   expect tab.attribute("Mute", "aria-pressed") == "true"
@@ -114,7 +114,7 @@ test "during the warning, Enter presses the button that has the focus, or else h
 }
 
 test "N still goes on if time ran out while a button had the focus" {
-  tab = open_deck()
+  tab = open_warning(1, :desktop)
   tab.focus("Brace now")
   wait(13s)
   tab.press("n")
@@ -122,13 +122,13 @@ test "N still goes on if time ran out while a button had the focus" {
 }
 
 test "once the flare strikes, a number doesn't ask where someone should go" {
-  tab = open_deck()
+  tab = open_warning(1, :desktop)
   press_all(tab, "b 2")
   expect tab.texts(css(".notice")) == ["Hold on tight!"]
 }
 
 test "no key changes what the panel says during the strike" {
-  tab = open_deck()
+  tab = open_warning(1, :desktop)
   tab.press("b")
   before = tab.screen()
   for key in "left right up down enter u b n 1 2 3 4 5".words() {

@@ -3,8 +3,8 @@ import json
 import test_tabs { BrowserTab, css, open_blank_tab, wait }
 
 import ./helpers {
-  continue_at, open_after_flares, open_link, open_shutters, play_flare, play_flares, reload,
-  seen_key, settings_key, visit, voyage_key,
+  continue_at, open_after_flares, open_briefing, open_link, open_shutters, play_flare, play_flares,
+  reload, seen_key, settings_key, visit, voyage_key,
 }
 import ./rules/bookmark { Attempt, Bookmark, Stage }
 import ./rules/samples { best_spots, cells, my_spots }
@@ -15,14 +15,14 @@ with test_tabs
 // The first screen, in a browser that has kept the owner's spots in five flares.
 fn open_before_sixth(stage: Stage) -> BrowserTab {
   attempt = Attempt { number: 4242, is_practice: false, is_replay: false }
-  tab = open_link()
+  tab = open_link(4242, :phone)
   tab.store(:local, voyage_key, json.encode(Bookmark { attempt, logged: my_spots[..5], stage }))
   tab
 }
 
 test "a record doesn't wait for Finish the voyage, and a perfect replay doesn't beat it" {
   set_time_limit(10m)
-  tab = open_after_flares(5)
+  tab = open_after_flares(4242, :phone, my_spots[..5])
   play_flare(tab, my_spots[5])
   reload(tab)
   expect tab.is_visible("Your best voyage: 534 of 600")
@@ -76,7 +76,7 @@ test "a tab that was discarded in the sixth warning has its record, whether cont
 
 test "a briefing alone doesn't spoil a first try" {
   set_time_limit(10m)
-  tab = open_after_flares(0)
+  tab = open_briefing(4242, :phone)
   tab.click("Back to the start")
   tab.click("Play voyage 4242")
   play_flares(tab, my_spots)
@@ -85,7 +85,7 @@ test "a briefing alone doesn't spoil a first try" {
 
 test "a glimpse of one flare in practice makes the next try a replay" {
   set_time_limit(10m)
-  tab = open_link()
+  tab = open_link(4242, :phone)
   tab.click("Practice with no countdown")
   tab.click("Play voyage 4242")
   tab.click("Open the shutters")
@@ -104,8 +104,8 @@ test "a glimpse of one flare in practice makes the next try a replay" {
 
 test "once a second tab has shown the sixth flare, the first can't better its record" {
   set_time_limit(10m)
-  first = open_after_flares(5)
-  second = open_link()
+  first = open_after_flares(4242, :phone, my_spots[..5])
+  second = open_link(4242, :phone)
   continue_at(second, 6)
   play_flare(second, [])
   second.close()
@@ -129,8 +129,8 @@ test "a last flare that was shown elsewhere makes a replay, even in a tab that n
 
 test "the first screen says which voyages would be replays, and a continued first try isn't one" {
   set_time_limit(3m)
-  tab = open_after_flares(0)
-  other = open_link()
+  tab = open_briefing(4242, :phone)
+  other = open_link(4242, :phone)
   expect tab.count(css(".replay")) == 0 and other.count(css(".replay")) == 0
   play_flares(tab, my_spots[..1])
   expect other.texts(css(".replay")) == ["Voyage 4242 would be a replay, and set no record."]
@@ -157,7 +157,7 @@ test "today's voyage would be a replay until midnight" {
 }
 
 test "a browser that stores nothing still knows a replay, until it's reloaded" {
-  tab = open_link()
+  tab = open_link(4242, :phone)
   tab.set_storage_full(true)
   for label in ["Play voyage 4242", "Open the shutters", "Back to the start", "Play voyage 4242"] {
     tab.click(label)
@@ -171,7 +171,7 @@ test "the oldest of 1,000 voyages is a replay, until another is shown" {
   var seen = Seen {}
   seen.add(4242, 5)
   for below in 0..999 { seen.add(Int.max_value() - below, 5) }
-  tab = open_link()
+  tab = open_link(4242, :phone)
   tab.store(:local, seen_key, json.encode(seen))
   reload(tab)
   expect tab.texts(css(".replay")) == ["Voyage 4242 would be a replay, and set no record."]
@@ -185,7 +185,7 @@ test "the oldest of 1,000 voyages is a replay, until another is shown" {
 test "a record that was refused is saved with its voyage, and a lower total doesn't take its place" {
   set_time_limit(10m)
   is_practice = each(false, true)
-  tab = open_link()
+  tab = open_link(4242, :phone)
   tab.set_storage_full(true)
   if is_practice { tab.click("Practice with no countdown") }
   tab.click("Play voyage 4242")
@@ -206,13 +206,13 @@ test "a record that was refused is saved with its voyage, and a lower total does
 
 test "a record that was refused is saved if there's room when its tab is hidden" {
   set_time_limit(10m)
-  tab = open_after_flares(5)
+  tab = open_after_flares(4242, :phone, my_spots[..5])
   tab.set_storage_full(true)
   play_flare(tab, my_spots[5])
   tab.set_storage_full(false)
   tab.hide()
 
-  other = open_link()
+  other = open_link(4242, :phone)
   expect other.texts(css(".hint")) == ["Your best voyage: 534 of 600"]
   expect other.texts(css(".panel > button"))
     == ["Play voyage 4242", "Play today's voyage", "Play a random voyage"]
@@ -220,7 +220,7 @@ test "a record that was refused is saved if there's room when its tab is hidden"
 
 test "a damaged best total comes back from the kept voyage, and outlasts it" {
   set_time_limit(10m)
-  tab = open_after_flares(6)
+  tab = open_after_flares(4242, :phone, my_spots)
   tab.store(:local, settings_key, `{"best_total":5`)
   reload(tab)
   expect tab.texts(css(".hint")) == ["Your best voyage: 534 of 600"]

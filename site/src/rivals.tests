@@ -3,12 +3,13 @@ import json
 import test_tabs { BrowserTab, css, role, wait }
 
 import ./helpers {
-  click_cell, continue_at, expect_crew_in, open_after_flares, open_against_comet, open_challenge,
-  open_link, open_shutters, play_flare, play_flares, reload, store_voyage, visit, voyage_key,
+  click_cell, continue_at, expect_crew_in, open_after_flares, open_against_comet, open_briefing,
+  open_challenge, open_link, open_shutters, open_warning, play_flare, play_flares, reload,
+  store_voyage, visit, voyage_key,
 }
 import ./rules/challenge { Challenge }
 import ./rules/link { query_for }
-import ./rules/samples { best_spots, cells, comet, other_spots }
+import ./rules/samples { best_spots, cells, comet, my_spots, other_spots }
 import ./rules/shipyard { build_round }
 
 with test_tabs
@@ -17,8 +18,7 @@ fn rivals_figures(tab: BrowserTab) -> List<Text> { tab.texts(css(".rival-crew p"
 
 test "a rival who's brought into a timed flare finds it struck, and stays until they're replaced" {
   set_time_limit(3m)
-  tab = open_after_flares(0)
-  open_shutters(tab)
+  tab = open_warning(4242, :phone)
   click_cell(tab, cells("G10")[0])
   wait(4250ms)
   expect tab.texts(role(:timer)) == ["6"]
@@ -42,7 +42,7 @@ test "a rival who's brought into a timed flare finds it struck, and stays until 
 
 test "a rival who's brought into a practice warning is hidden, and the crew can still move" {
   set_time_limit(3m)
-  tab = open_link()
+  tab = open_link(4242, :phone)
   tab.click("Practice with no countdown")
   tab.click("Play voyage 4242")
   open_shutters(tab)
@@ -61,7 +61,7 @@ const kept_before_rivals =
 
 test "a voyage continues with no rival if only its rival is damaged, or if it's an older one" {
   set_time_limit(10m)
-  tab = open_against_comet()
+  tab = open_against_comet(:phone)
   play_flares(tab, other_spots[..2])
   kept = tab.stored(:local, voyage_key) else ""
 
@@ -79,7 +79,7 @@ test "a voyage continues with no rival if only its rival is damaged, or if it's 
 
 test "a kept rival who can't be read, or who's from another voyage, is all that's dropped" {
   set_time_limit(3m)
-  tab = open_against_comet()
+  tab = open_against_comet(:phone)
   play_flare(tab, other_spots[0])
   kept = tab.stored(:local, voyage_key) else ""
   elsewhere = Challenge {
@@ -100,8 +100,8 @@ test "a kept rival who can't be read, or who's from another voyage, is all that'
 
 test "a rival that one tab brings in isn't lost to another that was playing" {
   set_time_limit(3m)
-  first = open_after_flares(0)
-  open_challenge(comet).click("Bring Comet into your voyage")
+  first = open_briefing(4242, :phone)
+  open_challenge(comet, :phone).click("Bring Comet into your voyage")
   expect first.is_visible("The game has moved to another tab.")
   continue_at(first, 1)
   play_flare(first, [])
@@ -110,7 +110,7 @@ test "a rival that one tab brings in isn't lost to another that was playing" {
 
 test "a rival isn't brought into another voyage, even one that this tab hadn't heard of" {
   set_time_limit(3m)
-  tab = open_after_flares(0)
+  tab = open_briefing(4242, :phone)
   visit(tab, "/?{query_for(comet)}")
   other = (tab.stored(:local, voyage_key) else "").replace("4242", "7")
   tab.store(:local, voyage_key, other, is_heard: false)
@@ -122,7 +122,7 @@ test "a rival isn't brought into another voyage, even one that this tab hadn't h
 
 test "a rival that the browser won't store doesn't cost the kept voyage" {
   set_time_limit(3m)
-  tab = open_after_flares(1)
+  tab = open_after_flares(4242, :phone, my_spots[..1])
   visit(tab, "/?{query_for(comet)}")
   tab.set_storage_full(true)
   tab.click("Bring Comet into your voyage")
@@ -131,7 +131,7 @@ test "a rival that the browser won't store doesn't cost the kept voyage" {
 }
 
 test "a rival who's brought into a log doesn't make it a record, even if the best has been lost" {
-  tab = open_challenge(comet)
+  tab = open_challenge(comet, :phone)
   store_voyage(tab, other_spots, :finished)
   tab.click("Bring Comet into your voyage")
   expect tab.texts(css(".total, .badge")) == ["534 of 600"]

@@ -1,11 +1,12 @@
 import test_tabs { css }
 
 import ./helpers { open_after_flares, open_page, open_shutters, seen_key, settings_key, voyage_key }
+import ./rules/samples { my_spots }
 
 with test_tabs
 
 test "muting lasts, and leaves the record alone" {
-  tab = open_page("/")
+  tab = open_page("/", :desktop)
   tab.store(:local, settings_key, `{"best_total":321}`)
   tab.click("Mute")
   tab.reload()
@@ -14,7 +15,7 @@ test "muting lasts, and leaves the record alone" {
 }
 
 test "damaged storage doesn't stop the game" {
-  tab = open_page("/")
+  tab = open_page("/", :desktop)
   tab.store(:local, settings_key, `{"best_total":-5`)
   tab.reload()
   tab.click("Play today's voyage")
@@ -23,7 +24,7 @@ test "damaged storage doesn't stop the game" {
 
 test "a damaged or impossible voyage is dropped, and the record and the mute button stay" {
   set_time_limit(2m)
-  tab = open_after_flares(1)
+  tab = open_after_flares(4242, :phone, my_spots[..1])
   tab.store(:local, settings_key, `{"best_total":534}`)
   tab.click("Mute")
   kept = tab.stored(:local, voyage_key) else ""
@@ -41,7 +42,7 @@ test "a damaged or impossible voyage is dropped, and the record and the mute but
 }
 
 test "if storage fills up as the shutters open, their briefing can't be continued again" {
-  tab = open_after_flares(1)
+  tab = open_after_flares(4242, :phone, my_spots[..1])
   tab.set_storage_full(true)
   open_shutters(tab)
   tab.reload()
@@ -50,7 +51,7 @@ test "if storage fills up as the shutters open, their briefing can't be continue
 }
 
 test "once storage has room again, the next move keeps the whole voyage" {
-  tab = open_after_flares(1)
+  tab = open_after_flares(4242, :phone, my_spots[..1])
   tab.set_storage_full(true)
   open_shutters(tab)
   tab.set_storage_full(false)
@@ -62,7 +63,7 @@ test "once storage has room again, the next move keeps the whole voyage" {
 
 test "if the list of what's been seen is damaged, the kept voyage's flares still count" {
   set_time_limit(3m)
-  tab = open_after_flares(1)
+  tab = open_after_flares(4242, :phone, my_spots[..1])
   tab.store(:local, seen_key, `{"voyages":[{"num`)
   tab.reload()
   expect tab.texts(css(".replay")) == ["Voyage 4242 would be a replay, and set no record."]

@@ -1,13 +1,13 @@
 import test_tabs { BrowserTab, TestColor, wait }
 
 import ./helpers {
-  brace, click_cell, color_at, open_against_comet, open_deck, open_page, open_shutters, point_at,
+  brace, click_cell, color_at, open_against_comet, open_page, open_shutters, open_warning, point_at,
   rivals_cells, store_voyage, visit, water_color,
 }
-import ./lettering { Stencil, Ink, Sign, read_number }
+import ./lettering { Ink, Sign, Stencil, read_number }
 import ./rules/cell { Cell }
-import ./rules/round { Round }
 import ./rules/link { query_for }
+import ./rules/round { Round }
 import ./rules/samples { comet, my_spots, other_spots }
 import ./rules/shipyard
 import ./rules/tank { Tank }
@@ -44,7 +44,7 @@ fn astride_edge(tank: Tank) -> List<Vector> {
 
 test "every shape of tank is drawn just where the rules have its water" {
   set_time_limit(2m)
-  tab = open_page("/")
+  tab = open_page("/", :desktop)
 
   // The probe's rays cross no tank from this corner.
   point_at(tab, Cell(-4, -5))
@@ -55,7 +55,7 @@ test "every shape of tank is drawn just where the rules have its water" {
 }
 
 test "nothing gives the answer away during the warning" {
-  tab = open_deck()
+  tab = open_warning(1, :desktop)
   wait(250ms)
   for cell in best {
     expect color_at(tab, left_edge(cell)) != mint
@@ -108,7 +108,7 @@ fn expect_map(tab: BrowserTab, round: Round, cells: [Cell]) -> List<Int> {
 
 test "the reveal paints the deck by its doses, and frames the best spots" {
   set_time_limit(2m)
-  tab = open_deck()
+  tab = open_warning(1, :desktop)
   brace(tab)
   checked = expect_map(tab, first, first.deck.free_cells().filter(cell => not first.crew.has(cell)))
   expect checked.size >= 30 and checked.any(dose => dose < 200) and checked.any(dose => dose > 900)
@@ -159,7 +159,7 @@ fn expect_numbers(tab: BrowserTab, digits: [Stencil], round: Round, cells: [Cell
 
 test "every free cell has its dose written on it, and each best spot its rank" {
   set_time_limit(5m)
-  tab = open_deck()
+  tab = open_warning(1, :desktop)
   digits = learn_digits(tab)
   cells = first.deck.free_cells().filter(cell => not first.crew.has(cell))
 
@@ -172,7 +172,7 @@ test "every free cell has its dose written on it, and each best spot its rank" {
 
 test "a tile has its name in bright letters during the warning, and above its dose afterward" {
   set_time_limit(5m)
-  tab = open_deck()
+  tab = open_warning(1, :desktop)
   digits = learn_digits(tab)
 
   // There are no stencils of letters, so this skips the first character.
@@ -215,7 +215,7 @@ fn expect_reveal(tab: BrowserTab, digits: [Stencil], level_index: Size) {
 
 test "each flare has its own map and numbers, and has them again when it's looked back at" {
   set_time_limit(10m)
-  tab = open_deck()
+  tab = open_warning(1, :desktop)
   digits = learn_digits(tab)
   for index in 1..6 {
     tab.click("Next flare")
@@ -235,7 +235,7 @@ test "each flare has its own map and numbers, and has them again when it's looke
 }
 
 test "each sun is drawn on the side that its beam comes from" {
-  tab = open_deck()
+  tab = open_warning(1, :desktop)
   colors = first.deck.beams.map(beam => {
     color_at(tab, beam.source.times(8.3).plus(Vector(0.0, 0.38)))
   })
@@ -245,7 +245,7 @@ test "each sun is drawn on the side that its beam comes from" {
 
 test "the rival's crew are drawn once the flare is over, and beside mine on a tile that we share" {
   set_time_limit(5m)
-  tab = open_against_comet()
+  tab = open_against_comet(:phone)
   lettering.sharpen(tab)
   watched = samples.cells("G10 H8 L6 G5 K7 J4")
   expect rivals_cells(tab, watched) == []
@@ -268,7 +268,7 @@ test "the rival's crew are drawn once the flare is over, and beside mine on a ti
 
 test "no dose is hidden by the probe's rays or by the rival" {
   set_time_limit(10m)
-  tab = open_deck()
+  tab = open_warning(1, :desktop)
   digits = learn_digits(tab)
   visit(tab, "/?{query_for(comet)}")
   sixth = shipyard.build_round(4242, 5)

@@ -1,8 +1,8 @@
 import test_tabs { css, wait }
 
 import ./helpers {
-  brace, click_cell, color_at, dose_and_score, drag, expect_crew_in, open_deck, pixel_of, point_at,
-  touch,
+  brace, click_cell, color_at, dose_and_score, drag, expect_crew_in, open_warning, pixel_of,
+  point_at, touch,
 }
 import ./rules/cell { Cell }
 import ./rules/samples { cells }
@@ -17,7 +17,7 @@ const best = round.outcome().best
 const spare = round.deck.free_cells().filter(cell => not start.has(cell) and not best.has(cell))[0]
 
 test "each click places the next of the crew, who is then drawn there" {
-  tab = open_deck()
+  tab = open_warning(1, :desktop)
   for cell in best { click_cell(tab, cell) }
   expect_crew_in(tab, best)
   wait(1s)
@@ -26,13 +26,13 @@ test "each click places the next of the crew, who is then drawn there" {
 }
 
 test "once everyone has moved, another click moves only the last of them" {
-  tab = open_deck()
+  tab = open_warning(1, :desktop)
   for cell in best + [spare] { click_cell(tab, cell) }
   expect_crew_in(tab, best[..best.size - 1] + [spare])
 }
 
 test "someone can be moved out of turn by a drag, a click or their button" {
-  tab = open_deck()
+  tab = open_warning(1, :desktop)
   drag(tab, start[1], best[0])
   expect_crew_in(tab, [start[0], best[0]])
   click_cell(tab, best[0])
@@ -44,7 +44,7 @@ test "someone can be moved out of turn by a drag, a click or their button" {
 }
 
 test "a drop on a crewmate, a tank or open space is refused, and doesn't use up the turn" {
-  tab = open_deck()
+  tab = open_warning(1, :desktop)
   drag(tab, start[0], start[1])
   expect tab.is_visible("Bolt is already there.")
   click_cell(tab, Cell.around(round.deck.tanks.reversed()[0].center))
@@ -56,7 +56,7 @@ test "a drop on a crewmate, a tank or open space is refused, and doesn't use up 
 }
 
 test "a right click or an interrupted touch moves nobody" {
-  tab = open_deck()
+  tab = open_warning(1, :desktop)
   point_at(tab, best[0])
   tab.right_click(css("#deck"))
   touch(tab, best[0])
@@ -68,7 +68,7 @@ test "a right click or an interrupted touch moves nobody" {
 }
 
 test "a drag that's still going when the flare strikes comes too late" {
-  tab = open_deck()
+  tab = open_warning(1, :desktop)
   point_at(tab, start[0])
   tab.pointer_down()
   point_at(tab, best[0])
@@ -78,8 +78,7 @@ test "a drag that's still going when the flare strikes comes too late" {
 }
 
 test "a finger that just misses a tile still gets it" {
-  tab = open_deck()
-  tab.resize(390, 760)
+  tab = open_warning(1, :phone)
 
   // G9 is free, and the cell to its right is under a tank.
   pixel = pixel_of(tab, Vector(0.8, 2.0))
@@ -89,7 +88,7 @@ test "a finger that just misses a tile still gets it" {
 }
 
 test "a drag carries whoever it began on, though a key selects someone else on the way" {
-  tab = open_deck(4242)
+  tab = open_warning(4242, :desktop)
   point_at(tab, cells("D12")[0])
   tab.pointer_down()
   tab.press("2")

@@ -23,7 +23,7 @@ fn best_line(total: Int) -> List<Text> { ["Your best voyage: {total} of 600"] }
 test "whenever there's room for a voyage, the best total so far is stored too" {
   set_time_limit(5m)
   var rng = random.new(each(0..12)), best_elsewhere = 0
-  tab = open_link()
+  tab = open_link(4242, :phone)
   store_voyage(tab, my_spots[..5], :hiding(my_spots[5]))
 
   // The first of these strikes the last flare, for a total of 534.
@@ -66,7 +66,7 @@ test "the best is never less than a kept, finished, timed first try, even once t
   (is_practice, is_replay, is_record) =
     each((false, false, true), (false, false, false), (true, false, false), (false, true, false))
   attempt = Attempt { number: 4242, is_practice, is_replay, is_record }
-  tab = open_link()
+  tab = open_link(4242, :phone)
   for stored in [57, 590] {
     best = if is_practice or is_replay { stored } else { max(stored, 534) }
     store_best(tab, stored)
@@ -86,7 +86,7 @@ test "the best is never less than a kept, finished, timed first try, even once t
 
 test "a voyage that's given up leaves its record, if there's room by then" {
   set_time_limit(3m)
-  tab = open_link()
+  tab = open_link(4242, :phone)
   store_voyage(tab, my_spots[..5], :briefing)
   continue_at(tab, 6)
   tab.set_storage_full(true)
@@ -94,13 +94,13 @@ test "a voyage that's given up leaves its record, if there's room by then" {
   if each(true, false) { tab.click("Brace now") }
   tab.set_storage_full(false)
   for label in ["Back to the start", "Leave"] { tab.click(label) }
-  expect open_link().texts(css(".hint")) == best_line(448)
+  expect open_link(4242, :phone).texts(css(".hint")) == best_line(448)
 }
 
 test "the home button and a reload ask before they lose a log, and don't if it's kept" {
   set_time_limit(10m)
   is_full = each(true, false)
-  tab = open_link()
+  tab = open_link(4242, :phone)
   tab.set_storage_full(is_full)
   for label in ["Practice with no countdown", "Play voyage 4242"] { tab.click(label) }
   play_flares(tab, my_spots)
@@ -124,7 +124,7 @@ test "on any screen, leaving asks exactly when the scores couldn't be got back" 
 
   // A flare whose voyage is replaced ends by itself, which tabs.tests covers.
   if screens_passed < 4 and fate is :replaced | :replaced_while_frozen { return }
-  tab = open_link()
+  tab = open_link(4242, :phone)
   store_voyage(tab, my_spots[..4], :struck(my_spots[4]))
   continue_at(tab, 5)
   tab.set_storage_full(fate == :refused)

@@ -4,7 +4,7 @@ import test_tabs { css, role, wait }
 
 import ./helpers {
   click_cell, continue_at, dose_and_score, expect_crew_in, open_after_flares, open_briefing,
-  open_link, open_page, open_shutters, play_flare, play_flares, store_voyage, voyage_key,
+  open_link, open_shutters, open_warning, play_flare, play_flares, store_voyage, voyage_key,
 }
 import ./rules/bookmark { Attempt, Bookmark }
 import ./rules/samples { cells, my_spots }
@@ -14,12 +14,11 @@ with test_tabs
 
 test "a warning that's paused in one tab is over once another has shown its results" {
   set_time_limit(3m)
-  first = open_after_flares(0)
-  open_shutters(first)
+  first = open_warning(4242, :phone)
   click_cell(first, cells("G10")[0])
   first.hide()
 
-  second = open_link()
+  second = open_link(4242, :phone)
   expect first.count(role(:timer)) == 1
   continue_at(second, 1)
   expect second.texts(css(".figures dd")).last() == "51"
@@ -33,8 +32,7 @@ test "a warning that's paused in one tab is over once another has shown its resu
 
 test "a tab that never heard of the other's change can't keep a move or a strike" {
   set_time_limit(3m)
-  tab = open_after_flares(0)
-  open_shutters(tab)
+  tab = open_warning(4242, :phone)
   struck = (tab.stored(:local, voyage_key) else "").replace("hiding", "struck")
   tab.store(:local, voyage_key, struck, is_heard: false)
   if each(true, false) { click_cell(tab, cells("G10")[0]) } else { wait(11s) }
@@ -44,19 +42,19 @@ test "a tab that never heard of the other's change can't keep a move or a strike
 }
 
 test "the voyage that started last is kept, and the other tab offers it" {
-  first = open_after_flares(0)
-  second = open_briefing(7)
+  first = open_briefing(4242, :phone)
+  second = open_briefing(7, :desktop)
   expect first.texts(css(".go")) == ["Continue voyage 7 at flare 1"]
   expect second.is_visible("Open the shutters")
 }
 
 test "two tabs can take turns at a practice flare, and no move is lost" {
   set_time_limit(3m)
-  first = open_link()
+  first = open_link(4242, :phone)
   first.click("Practice with no countdown")
   first.click("Play voyage 4242")
   open_shutters(first)
-  second = open_link()
+  second = open_link(4242, :phone)
   continue_at(second, 1)
   click_cell(second, cells("G10")[0])
   continue_at(first, 1)
@@ -67,13 +65,12 @@ test "two tabs can take turns at a practice flare, and no move is lost" {
 
 test "a question about one voyage doesn't replace the one that another tab has played since" {
   set_time_limit(5m)
-  first = open_after_flares(1)
+  first = open_after_flares(4242, :phone, my_spots[..1])
   for label in ["Back to the start", "Play a random voyage"] { first.click(label) }
   expect first.is_visible("Replace voyage 4242?")
   first.hide()
 
-  second = open_page("/?voyage=7")
-  second.resize(390, 760)
+  second = open_link(7, :phone)
   for label in ["Play voyage 7", "Replace it"] { second.click(label) }
   play_flares(second, [[], [], []])
   second.close()
@@ -102,7 +99,7 @@ test "no yes changes what another tab has kept since the question, heard of or n
   set_time_limit(5m)
   (opener, yes) = each(("Play a random voyage", "Replace it"), ("Back to the start", "Leave"))
   (theirs, is_heard) = (left_by_another_tab(), each(true, false))
-  tab = open_link()
+  tab = open_link(4242, :phone)
   store_voyage(tab, my_spots[..1], :struck(my_spots[1]))
   if yes == "Leave" {
     continue_at(tab, 2)
@@ -120,8 +117,8 @@ test "no yes changes what another tab has kept since the question, heard of or n
 
 test "a log that another tab has replaced stays on the screen until it's left, and keeps its record" {
   set_time_limit(10m)
-  first = open_after_flares(6)
-  second = open_briefing(7)
+  first = open_after_flares(4242, :phone, my_spots)
+  second = open_briefing(7, :desktop)
   play_flare(second, [])
 
   first.click("Play another voyage")
@@ -137,7 +134,7 @@ test "a log that another tab has replaced stays on the screen until it's left, a
 
 test "a yes replaces nothing, and says so, if another tab has played on unheard" {
   set_time_limit(3m)
-  tab = open_after_flares(1)
+  tab = open_after_flares(4242, :phone, my_spots[..1])
   for label in ["Back to the start", "Play a random voyage"] { tab.click(label) }
   attempt = Attempt { number: 4242, is_practice: false, is_replay: false }
   played_on = Bookmark { attempt, logged: my_spots[..1], stage: :struck(my_spots[1]) }

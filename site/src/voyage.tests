@@ -1,17 +1,18 @@
 import test_tabs { BrowserTab, css, open_blank_tab, role, wait }
 
 import ./helpers {
-  brace, click_cell, expect_crew_in, open_briefing, open_deck, open_page, open_shutters,
-  settings_key,
+  brace, click_cell, expect_crew_in, open_briefing, open_link, open_page, open_shutters,
+  open_warning, settings_key,
 }
 import ./rules/cell { Cell }
 import ./rules/link { invitation_in, voyage_number }
+import ./rules/shipyard { build_round }
 
 with test_tabs
 
 test "a whole voyage ends in a log of its six flares" {
   set_time_limit(5m)
-  tab = open_briefing()
+  tab = open_briefing(1, :desktop)
 
   // The first flare scores 90, the third is sat out, and the rest are perfect.
   opening_spots = [Cell(-1, -2), Cell(0, 2)]
@@ -73,8 +74,7 @@ fn play_for_a_hundred(tab: BrowserTab) {
 
 test "a practice voyage sets no record, and its challenge says what it was" {
   set_time_limit(5m)
-  tab = open_page("/?voyage=1")
-  tab.resize(390, 760)
+  tab = open_link(1, :phone)
   tab.click("Practice with no countdown")
   tab.click("Play voyage 1")
   play_for_a_hundred(tab)
@@ -90,8 +90,7 @@ test "a practice voyage sets no record, and its challenge says what it was" {
 test "a total is a record only if it beats the one that another tab sets meanwhile" {
   set_time_limit(10m)
   other = each(99, 100, 550)
-  tab = open_briefing()
-  tab.resize(390, 760)
+  tab = open_briefing(1, :phone)
   play_for_a_hundred(tab)
   tab.store(:local, settings_key, "\{\"best_total\":{other}}", is_heard: false)
   brace(tab)
@@ -128,7 +127,7 @@ test "a friend's link gives the same six decks, in another browser and on anothe
     "395.0 115.0 G7 G8 J8 K8 H9",
   ]
 
-  mine = open_page("/?voyage=1")
+  mine = open_link(1, :desktop)
   mine.click("Play today's voyage")
   expect sit_out(mine) == flares
   mine.click("Copy a challenge for a friend")
@@ -145,14 +144,14 @@ test "a friend's link gives the same six decks, in another browser and on anothe
 }
 
 test "a double click on Next flare doesn't skip one" {
-  tab = open_deck()
+  tab = open_warning(1, :desktop)
   brace(tab)
   tab.double_click("Next flare")
   expect tab.is_visible("Flare 2 of 6") and tab.is_visible("Open the shutters")
 }
 
 test "leaving a voyage part way asks first, if the browser won't store it" {
-  tab = open_deck()
+  tab = open_warning(1, :desktop)
   tab.set_storage_full(true)
   brace(tab)
   tab.click("Back to the start")
@@ -166,7 +165,7 @@ test "leaving a voyage part way asks first, if the browser won't store it" {
 
 test "if the browser won't store anything, a reload asks once there are scores to lose" {
   set_time_limit(3m)
-  tab = open_page("/?voyage=1")
+  tab = open_link(1, :desktop)
   tab.set_storage_full(true)
   tab.click("Play voyage 1")
   open_shutters(tab)
@@ -192,7 +191,7 @@ test "if the browser won't store anything, a reload asks once there are scores t
 }
 
 test "in practice, the flare waits until the crew brace" {
-  tab = open_page("/")
+  tab = open_page("/", :desktop)
   tab.click("Practice with no countdown")
   tab.click("Play a random voyage")
   open_shutters(tab)
@@ -214,12 +213,12 @@ test "today's voyage goes by the player's own date" {
 
 test "a link that names no real voyage offers today's" {
   expect ["", "0", "-3", "abc", "99999999999999999999"].all(text => voyage_number(text) is none)
-  tab = open_page("/?voyage=abc")
+  tab = open_page("/?voyage=abc", :desktop)
   expect tab.texts(css(".go")) == ["Play today's voyage"]
 }
 
 test "a link with the largest number still plays" {
-  tab = open_page("/?voyage={Int.max_value()}")
+  tab = open_link(Int.max_value(), :desktop)
   tab.click("Play voyage {Int.max_value()}")
   expect_crew_in(tab, build_round(Int.max_value(), 0).crew)
 }

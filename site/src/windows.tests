@@ -3,8 +3,8 @@ import random
 import test_tabs { BrowserTab, css }
 
 import ./helpers {
-  brace, click_cell, dose_and_score, open_challenge, open_deck, open_last_warning, open_shutters,
-  store_voyage,
+  brace, click_cell, dose_and_score, open_challenge, open_shutters, open_warning,
+  open_warning_against_comet, store_voyage,
 }
 import ./rules/cell { Cell }
 import ./rules/samples { cells, comet, my_spots }
@@ -39,7 +39,7 @@ fn is_playable(tab: BrowserTab, width: Int, height: Int) -> Bool {
 test "in a small, wide window, the last flare can be played without scrolling" {
   set_time_limit(3m)
   (width, height) = each((683, 650), (640, 600), (577, 570), (667, 331))
-  tab = open_last_warning()
+  tab = open_warning_against_comet(flare: 6, :phone)
   tab.resize(width, height)
   expect tab.count(css(".back")) == 5 and is_playable(tab, width, height)
   for cell in cells("E8 H13 D8 H5 F6 F7") { click_cell(tab, cell) }
@@ -52,10 +52,7 @@ test "in a small, wide window, the last flare can be played without scrolling" {
 test "a warning can be played in any window that's promised, with its longest title and notice" {
   set_time_limit(3m)
   level_index = each(1, 5)
-  tab = open_challenge(comet)
-  store_voyage(tab, my_spots[..level_index], :briefing)
-  tab.click("Bring Comet into your voyage")
-  open_shutters(tab)
+  tab = open_warning_against_comet(flare: level_index + 1, :phone)
   tab.press("{my_spots[level_index].size}")
   click_cell(tab, Cell(8, 8))
   expect tab.has_text(css(".notice"), "can't stand there")
@@ -76,7 +73,7 @@ fn runs_off_a_side(tab: BrowserTab, width: Int) -> Bool {
 
 test "no screen runs off either side of any window that's promised" {
   set_time_limit(5m)
-  tab = open_challenge(comet)
+  tab = open_challenge(comet, :phone)
   store_voyage(tab, my_spots[..5], :briefing)
   ways_on = [
     "Bring Comet into your voyage",
@@ -119,7 +116,7 @@ test "each shape of window has its own size of deck, with the panel under it or 
     (1280, 720, 704.0, :beside),
   ]
 
-  tab = open_deck(4242)
+  tab = open_warning(4242, :desktop)
   for (width, height, deck_width, place) in layouts {
     tab.resize(width, height)
     (deck, panel) = (tab.bounding_box(css("#deck")), tab.bounding_box(css(".panel")))

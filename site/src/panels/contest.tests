@@ -15,7 +15,7 @@ fn secrets_shown(tab: BrowserTab) -> Int {
 
 test "the rival's spots and figures come with the results, and no sooner" {
   set_time_limit(3m)
-  tab = open_against_comet()
+  tab = open_against_comet(:phone)
   expect secrets_shown(tab) == 0
   open_shutters(tab)
   expect secrets_shown(tab) == 0 and tab.texts(css(".countdown")) == ["10"]
@@ -31,7 +31,7 @@ test "the rival's spots and figures come with the results, and no sooner" {
 
 test "a winner is named with whichever sides were practice or a replay" {
   set_time_limit(3m)
-  tab = open_challenge(Challenge { ..comet, is_replay: true })
+  tab = open_challenge(Challenge { ..comet, is_replay: true }, :phone)
   tab.click("Practice with no countdown")
   tab.click("Play voyage 4242 against Comet")
   play_flare(tab, [])

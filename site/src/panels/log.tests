@@ -18,7 +18,7 @@ fn verdict(tab: BrowserTab) -> List<Text> { tab.texts(css(".voyage-winner p")) }
 
 test "a rival continues without the link, wins on dose at equal totals, and leaves me my record" {
   set_time_limit(10m)
-  tab = open_against_comet()
+  tab = open_against_comet(:phone)
   play_flares(tab, other_spots[..3])
   visit(tab, "/")
   continue_at(tab, 4)
@@ -52,7 +52,7 @@ test "a rival continues without the link, wins on dose at equal totals, and leav
 
 test "the same tiles draw every flare and the voyage" {
   set_time_limit(10m)
-  tab = open_against_comet()
+  tab = open_against_comet(:phone)
   play_flares(tab, [cells("L6 H8")] + my_spots[1..])
   expect column(tab, 4) == "Draw Draw Draw Draw Draw Draw"
   expect verdict(tab) == ["The voyage is a draw, at 534 each and a dose of 675.4 each."]
@@ -60,7 +60,7 @@ test "the same tiles draw every flare and the voyage" {
 
 test "winning five flares doesn't beat a higher total, and the rival's total isn't my record" {
   set_time_limit(10m)
-  tab = open_against_comet()
+  tab = open_against_comet(:phone)
   play_flares(tab, best_spots[..5] + [[]])
   expect column(tab, 4) == "You You You You You Comet"
   expect verdict(tab) == ["Comet wins the voyage on total score, by 534 to 500."]
@@ -70,7 +70,7 @@ test "winning five flares doesn't beat a higher total, and the rival's total isn
 
 test "a friend's answer to my challenge can be brought into my finished voyage" {
   set_time_limit(10m)
-  mine = open_after_flares(6)
+  mine = open_after_flares(4242, :phone, my_spots)
   mine.type("Your name", "Comet")
   link = copy_link(mine)
   mine.hide()
@@ -109,7 +109,7 @@ test "the log is headed by the rank that its total has earned" {
     (sat_out, "Ship's Sunbather", "0 of 600"),
   )
 
-  tab = open_link()
+  tab = open_link(4242, :phone)
   store_voyage(tab, spots, :finished)
   tab.click("Open the log of voyage 4242")
   expect tab.texts(css("h2, .total")) == [rank, total]

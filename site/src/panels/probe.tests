@@ -1,14 +1,14 @@
 // The sums here were worked out apart from the program, from the positions of the deck's tanks.
 import test_tabs { TestColor, css, wait }
 
-import ../helpers { brace, click_cell, color_at, open_deck, point_at }
+import ../helpers { brace, click_cell, color_at, open_warning, point_at }
 import ../rules/cell { Cell }
 import ../rules/shipyard
 
 with test_tabs
 
 test "the probe starts on whoever was worst off" {
-  tab = open_deck()
+  tab = open_warning(1, :desktop)
   click_cell(tab, Cell(0, 2))
   click_cell(tab, Cell(1, -2))
   brace(tab)
@@ -17,7 +17,7 @@ test "the probe starts on whoever was worst off" {
 }
 
 test "pointing at a tile adds up its water, and draws the wet part of each ray" {
-  tab = open_deck()
+  tab = open_warning(1, :desktop)
   brace(tab)
   point_at(tab, Cell(-4, 0))
 

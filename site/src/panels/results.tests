@@ -1,13 +1,13 @@
 // The doses here were worked out apart from the program, from the positions of the deck's tanks.
 import test_tabs { css }
 
-import ../helpers { brace, click_cell, open_deck }
+import ../helpers { brace, click_cell, open_warning }
 import ../rules/cell { Cell }
 
 with test_tabs
 
 test "the results set each spot beside a best one, and add them up" {
-  tab = open_deck()
+  tab = open_warning(1, :desktop)
   click_cell(tab, Cell(-1, -2))
   click_cell(tab, Cell(0, 2))
   brace(tab)
@@ -21,7 +21,7 @@ test "the results set each spot beside a best one, and add them up" {
 }
 
 test "a tenth of a unit too much isn't called perfect" {
-  tab = open_deck()
+  tab = open_warning(1, :desktop)
   click_cell(tab, Cell(0, 2))
   click_cell(tab, Cell(-5, 1))
   brace(tab)
@@ -31,7 +31,7 @@ test "a tenth of a unit too much isn't called perfect" {
 
 test "a tile that ties with a marked one costs nothing extra" {
   // In voyage 42 the marked spots are F8 and H5, and I6 is just as safe as H5.
-  tab = open_deck(voyage: 42)
+  tab = open_warning(42, :desktop)
   click_cell(tab, Cell(2, -1))
   brace(tab)
   expect tab.texts(css("tbody tr:nth-child(1) > *")) == ["Vega", "I6 21.2", "H5 21.2", "+0.0"]
