@@ -1,8 +1,8 @@
 import test_tabs { BrowserTab, css }
 
 import ./helpers {
-  brace, open_against_comet, open_challenge, open_link, open_shutters, open_warning, pixel_of,
-  play_flare, play_flares, store_voyage,
+  brace, open_against_comet, open_challenge, open_link, open_shutters, open_warning, play_flare,
+  play_flares, store_voyage, tap,
 }
 import ./rules/challenge { Challenge }
 import ./rules/samples { cells, comet, my_spots, other_spots }
@@ -52,9 +52,7 @@ test "the results fit a window of any shape that's at least 320 pixels wide" {
 }
 
 fn expect_sums_beside_e8(tab: BrowserTab) {
-  pixel = pixel_of(tab, cells("E8")[0].center())
-  tab.finger_down(css("#deck"), pixel.x, pixel.y)
-  tab.finger_up()
+  tap(tab, cells("E8")[0].center())
   expect tab.texts(css(".probe h3, .probe header b")) == ["Dose in E8", "25.2"]
   boxes = tab.bounding_boxes(css("#deck, .probe header, .probe li"))
   expect boxes.size == 6 and boxes.all(box => box.y >= 0.0 and box.y + box.height <= 760.0)

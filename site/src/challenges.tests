@@ -2,7 +2,7 @@
 import test_tabs { css }
 
 import ./helpers {
-  copy_link, open_after_flares, open_challenge, open_link, play_flare, reload, settings_key,
+  copy_link, open_after_flares, open_challenge, open_link, play_flare, reload, store_best,
   store_voyage, visit,
 }
 import ./rules/challenge { Challenge }
@@ -28,7 +28,7 @@ test "a challenge is offered with its total, and opening it keeps nothing" {
 test "a damaged challenge offers its voyage with no rival, and changes nothing that's kept" {
   set_time_limit(5m)
   tab = open_after_flares(4242, :phone, my_spots[..1])
-  tab.store(:local, settings_key, `{"best_total":321}`)
+  store_best(tab, 321)
   before = tab.stored_keys(:local).map(key => tab.stored(:local, key))
   visit(tab, "/?voyage=4242")
   expect tab.count(css(".damaged, .challenge")) == 0
@@ -69,7 +69,7 @@ test "a voyage that isn't started from the challenge has no rival" {
 test "the log's challenge has my spots and my name, which is tidied and remembered" {
   set_time_limit(3m)
   tab = open_link(4242, :phone)
-  tab.store(:local, settings_key, `{"best_total":590}`)
+  store_best(tab, 590)
   store_voyage(tab, my_spots, :finished)
   tab.click("Open the log of voyage 4242")
   expect copy_link(tab) == "/?{query_for(Challenge { ..comet, name: "" })}"

@@ -3,7 +3,7 @@ import test_tabs { BrowserTab, css, open_blank_tab, role, wait }
 
 import ./helpers {
   click_cell, continue_at, dose_and_score, expect_crew_in, open_after_flares, open_briefing,
-  open_link, open_shutters, open_warning, play_flare, play_flares, reload, visit,
+  open_link, open_shutters, open_warning, play_flare, play_flares, reload, start_practice, visit,
 }
 import ./rules/samples { cells, my_spots }
 
@@ -78,8 +78,7 @@ test "a reload as the shutters begin to open buys no second look" {
 test "practice continues as practice, and asks for whoever hasn't moved" {
   set_time_limit(3m)
   tab = open_link(4242, :phone)
-  tab.click("Practice with no countdown")
-  tab.click("Play voyage 4242")
+  start_practice(tab, "Play voyage 4242")
   open_shutters(tab)
   click_cell(tab, cells("G10")[0])
   leave(tab, :reload)

@@ -4,7 +4,7 @@ import test_tabs { BrowserTab, css, wait }
 
 import ./helpers {
   brace, dose_and_score, expect_crew_in, open_briefing, open_link, open_shutters, open_warning,
-  pixel_of, touch,
+  pixel_of, selected_name, start_practice, touch,
 }
 import ./rules/cell { Cell }
 import ./rules/samples { cells }
@@ -78,7 +78,7 @@ fn carry_both() -> BrowserTab {
   tab = open_warning(4242, :phone)
   touch(tab, tile("D12"), finger: 1)
   touch(tab, tile("H12"), finger: 2)
-  expect tab.texts(css(`.roster [aria-pressed="true"]`)) == ["Bolt"]
+  expect selected_name(tab) == "Bolt"
   slide(tab, tile("G10"), finger: 1)
   slide(tab, tile("L6"), finger: 2)
   tab.finger_up(finger: 1)
@@ -118,7 +118,7 @@ test "in any mix of fingers, each lift moves just whom it should, and no cell ho
   set_time_limit(5m)
   var rng = random.new(each(1, 2, 3))
   tab = open_link(4242, :phone)
-  for label in ["Practice with no countdown", "Play voyage 4242"] { tab.click(label) }
+  start_practice(tab, "Play voyage 4242")
   open_shutters(tab)
 
   // With so few places, fingers often meet each other and the crew.

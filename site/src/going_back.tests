@@ -3,7 +3,8 @@ import test_tabs { BrowserTab, css, role, wait }
 
 import ./helpers {
   brace, click_cell, continue_at, copy_link, dose_and_score, drag, expect_crew_in, open_briefing,
-  open_link, open_shutters, open_warning, open_warning_against_comet, pixel_of, point_at, reload,
+  open_link, open_shutters, open_warning, open_warning_against_comet, point_at, reload,
+  selected_name, start_practice, tap,
 }
 import ./rules/link { invitation_in }
 import ./rules/samples { best_spots, cells }
@@ -16,7 +17,6 @@ fn pick(tab: BrowserTab, names: Str) {
 
 fn back_tiles(tab: BrowserTab) -> List<Text> { tab.texts(css(".back")) }
 fn notice(tab: BrowserTab) -> Text { tab.texts(css(".notice"))[0] }
-fn selected(tab: BrowserTab) -> Text { tab.texts(css(`.roster [aria-pressed="true"]`))[0] }
 
 test "one press takes back a slip" {
   tab = open_warning(4242, :phone)
@@ -42,10 +42,10 @@ test "a second press returns them" {
 test "whoever goes back takes the next pick, and then the selection goes on" {
   tab = open_warning(4242, :phone)
   pick(tab, "L6")
-  expect selected(tab) == "Bolt"
+  expect selected_name(tab) == "Bolt"
   tab.click("Send Vega back to D12")
   expect_crew_in(tab, cells("D12 H12"))
-  expect selected(tab) == "Vega"
+  expect selected_name(tab) == "Vega"
   pick(tab, "G10 H8")
   expect_crew_in(tab, cells("G10 H8"))
   expect back_tiles(tab) == ["D12", "H12"]
@@ -66,7 +66,7 @@ test "if a crewmate has taken the tile, a press says so, and works once it's emp
   tab = open_warning(4242, :phone)
   pick(tab, "G10 D12")
   tab.click("Send Vega back to D12")
-  expect notice(tab) == "Bolt is already there." and selected(tab) == "Bolt"
+  expect notice(tab) == "Bolt is already there." and selected_name(tab) == "Bolt"
   expect_crew_in(tab, cells("G10 D12"))
   expect back_tiles(tab) == ["D12", "H12"]
   pick(tab, "H8")
@@ -154,7 +154,6 @@ test "going back adds no time, and nobody goes back outside the warning" {
 }
 
 fn go_back_and_continue(tab: BrowserTab) {
-  tab.click("Play voyage 4242")
   open_shutters(tab)
   pick(tab, "G10 H8 L6")
   tab.press("u")
@@ -164,7 +163,7 @@ fn go_back_and_continue(tab: BrowserTab) {
 
 test "a timed flare continues at the results of where they went back to" {
   set_time_limit(3m)
-  tab = open_link(4242, :phone)
+  tab = open_briefing(4242, :phone)
   go_back_and_continue(tab)
   expect dose_and_score(tab) == ("36.7", "100")
 }
@@ -172,7 +171,7 @@ test "a timed flare continues at the results of where they went back to" {
 test "once practice is continued, nobody can go back until they move again" {
   set_time_limit(3m)
   tab = open_link(4242, :phone)
-  tab.click("Practice with no countdown")
+  start_practice(tab, "Play voyage 4242")
   go_back_and_continue(tab)
   tab.press("u")
   expect_crew_in(tab, cells("G10 H8"))
@@ -197,9 +196,7 @@ test "on a phone, five back buttons stay in view and in place, and the challenge
   }
 
   for cell in cells("E8 H13 D8 H5 F6 F7") {
-    pixel = pixel_of(tab, cell.center())
-    tab.finger_down(css("#deck"), pixel.x, pixel.y)
-    tab.finger_up()
+    tap(tab, cell.center())
     expect tab.bounding_boxes(controls) == before
   }
 

@@ -1,3 +1,4 @@
+// What the page's tests share.
 import json
 import test_tabs { BrowserTab, TestColor, becomes_true, css, open_tab, wait }
 
@@ -6,12 +7,10 @@ import ./rules/cell { Cell }
 import ./rules/challenge { Challenge }
 import ./rules/link { query_for }
 import ./rules/samples { comet, my_spots }
+import ./rules/shipyard { build_round }
 import ./rules/vector { Vector }
 
-// The tests have their own copy of each key, so they notice if the page changes one.
-pub const settings_key = "safest-spot"
-pub const voyage_key = "safest-spot-voyage"
-pub const seen_key = "safest-spot-seen"
+// The deck
 
 pub const water_color = TestColor { r: 42, g: 169, b: 224, a: 255 }
 
@@ -44,6 +43,12 @@ pub fn touch(tab: BrowserTab, cell: Cell, finger: Int = 1) {
   tab.finger_down(css("#deck"), pixel.x, pixel.y, finger)
 }
 
+pub fn tap(tab: BrowserTab, spot: Vector) {
+  pixel = pixel_of(tab, spot)
+  tab.finger_down(css("#deck"), pixel.x, pixel.y)
+  tab.finger_up()
+}
+
 // The canvas's label says where everyone is, as in "Vega is in G7."
 pub fn expect_crew_in(tab: BrowserTab, cells: [Cell]) {
   label = tab.attribute(css("#deck"), "aria-label") else ""
@@ -54,6 +59,25 @@ pub fn expect_crew_in(tab: BrowserTab, cells: [Cell]) {
   }
 }
 
+// Those of these cells that have the ring of a rival's face, in either of the places that it goes.
+pub fn rivals_cells(tab: BrowserTab, among: [Cell]) -> List<Cell> {
+  wait(250ms)
+  ring = TestColor { r: 0xff, g: 0x5c, b: 0xf0, a: 255 }
+  among.filter(cell => {
+    [Vector(-0.24, -0.36), Vector(-0.56, 0.1)].any(
+      offset => color_at(tab, cell.center().plus(offset)) == ring
+    )
+  })
+}
+
+// Playing
+
+// `offer` is the label of the first screen's button.
+pub fn start_practice(tab: BrowserTab, offer: Str) {
+  tab.click("Practice with no countdown")
+  tab.click(offer)
+}
+
 pub fn open_shutters(tab: BrowserTab) {
   tab.click("Open the shutters")
   expect becomes_true(1s, () => not tab.is_disabled("Brace now"))
@@ -62,11 +86,6 @@ pub fn open_shutters(tab: BrowserTab) {
 pub fn brace(tab: BrowserTab) {
   tab.click("Brace now")
   wait(2s)
-}
-
-pub fn reload(tab: BrowserTab) {
-  tab.reload()
-  tab.set_frame_rate(4)
 }
 
 pub fn continue_at(tab: BrowserTab, flare: Int) {
@@ -88,15 +107,8 @@ pub fn play_flares(tab: BrowserTab, flares: [List<Cell>]) {
   }
 }
 
-pub fn visit(tab: BrowserTab, address: Str) {
-  tab.visit(address)
-  tab.set_frame_rate(4)
-}
-
-// Keeps a timed first try at voyage 4242, without taking the time to play it.
-pub fn store_voyage(tab: BrowserTab, logged: [List<Cell>], stage: Stage) {
-  attempt = Attempt { number: 4242, is_practice: false, is_replay: false }
-  tab.store(:local, voyage_key, json.encode(Bookmark { attempt, logged, stage }))
+pub fn selected_name(tab: BrowserTab) -> Text {
+  tab.texts(css(`.roster [aria-pressed="true"]`)).join(" and ")
 }
 
 pub fn dose_and_score(tab: BrowserTab) -> (Text, Text) {
@@ -110,15 +122,31 @@ pub fn copy_link(tab: BrowserTab) -> Text {
   "/{(tab.copied() else "").cut_last('/').1 else ""}"
 }
 
-// Those of these cells that have the ring of a rival's face, in either of the places that it goes.
-pub fn rivals_cells(tab: BrowserTab, among: [Cell]) -> List<Cell> {
-  wait(250ms)
-  ring = TestColor { r: 0xff, g: 0x5c, b: 0xf0, a: 255 }
-  among.filter(cell => {
-    [Vector(-0.24, -0.36), Vector(-0.56, 0.1)].any(
-      offset => color_at(tab, cell.center().plus(offset)) == ring
-    )
-  })
+// Storage
+
+// The tests have their own copy of each key, so they notice if the page changes one.
+pub const settings_key = "safest-spot"
+pub const voyage_key = "safest-spot-voyage"
+pub const seen_key = "safest-spot-seen"
+
+pub const first_try = Attempt { number: 4242, is_practice: false, is_replay: false }
+
+pub fn voyage_json(logged: [List<Cell>], stage: Stage, attempt: Attempt = first_try) -> Text {
+  json.encode(Bookmark { attempt, logged, stage })
+}
+
+// Keeps a timed first try at voyage 4242, without taking the time to play it.
+pub fn store_voyage(tab: BrowserTab, logged: [List<Cell>], stage: Stage, is_heard: Bool = true) {
+  tab.store(:local, voyage_key, voyage_json(logged, stage), is_heard)
+}
+
+pub fn store_best(tab: BrowserTab, total: Int, is_heard: Bool = true) {
+  tab.store(:local, settings_key, "\{\"best_total\":{total}}", is_heard)
+}
+
+// The spots of a crew who never move, in a voyage's first flares.
+pub fn starting_spots(voyage: Int, flares: Size) -> List<List<Cell>> {
+  List.filled_by(flares, index => build_round(voyage, index).crew)
 }
 
 // Opening a tab
@@ -133,6 +161,16 @@ pub fn open_page(address: Str, device: Device) -> BrowserTab {
   tab.set_frame_rate(4)
   if device == :phone { tab.resize(390, 760) }
   tab
+}
+
+pub fn reload(tab: BrowserTab) {
+  tab.reload()
+  tab.set_frame_rate(4)
+}
+
+pub fn visit(tab: BrowserTab, address: Str) {
+  tab.visit(address)
+  tab.set_frame_rate(4)
 }
 
 // The first screen, from a link to this voyage.
@@ -173,8 +211,7 @@ pub fn open_against_comet(device: Device) -> BrowserTab {
   tab
 }
 
-// A warning in Comet's challenge, once the flares before it have been logged with the owner's
-// spots.
+// A warning in Comet's challenge. The flares before it are logged with the owner's spots.
 pub fn open_warning_against_comet(flare: Size, device: Device) -> BrowserTab {
   tab = open_challenge(comet, device)
   store_voyage(tab, my_spots[..flare - 1], :briefing)

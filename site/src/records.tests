@@ -1,24 +1,15 @@
 // Which voyages set a record, and when.
 import json
-import test_tabs { BrowserTab, css, open_blank_tab, wait }
+import test_tabs { css, open_blank_tab, wait }
 
 import ./helpers {
   continue_at, open_after_flares, open_briefing, open_link, open_shutters, play_flare, play_flares,
-  reload, seen_key, settings_key, visit, voyage_key,
+  reload, seen_key, settings_key, start_practice, store_voyage, visit,
 }
-import ./rules/bookmark { Attempt, Bookmark, Stage }
 import ./rules/samples { best_spots, cells, my_spots }
 import ./rules/seen { Seen }
 
 with test_tabs
-
-// The first screen, in a browser that has kept the owner's spots in five flares.
-fn open_before_sixth(stage: Stage) -> BrowserTab {
-  attempt = Attempt { number: 4242, is_practice: false, is_replay: false }
-  tab = open_link(4242, :phone)
-  tab.store(:local, voyage_key, json.encode(Bookmark { attempt, logged: my_spots[..5], stage }))
-  tab
-}
 
 test "a record doesn't wait for Finish the voyage, and a perfect replay doesn't beat it" {
   set_time_limit(10m)
@@ -48,7 +39,8 @@ test "a record doesn't wait for Finish the voyage, and a perfect replay doesn't 
 test "leaving during the sixth warning or its strike saves the record at once" {
   set_time_limit(3m)
   (is_reload, has_braced) = each((true, false), (false, false), (true, true))
-  tab = open_before_sixth(:briefing)
+  tab = open_link(4242, :phone)
+  store_voyage(tab, my_spots[..5], :briefing)
   continue_at(tab, 6)
   open_shutters(tab)
   expect tab.stored(:local, settings_key) is none
@@ -62,7 +54,8 @@ test "leaving during the sixth warning or its strike saves the record at once" {
 
 test "a tab that was discarded in the sixth warning has its record, whether continued or replaced" {
   set_time_limit(3m)
-  tab = open_before_sixth(:hiding(my_spots[5]))
+  tab = open_link(4242, :phone)
+  store_voyage(tab, my_spots[..5], :hiding(my_spots[5]))
   if each(true, false) {
     continue_at(tab, 6)
   } else {
@@ -86,12 +79,12 @@ test "a briefing alone doesn't spoil a first try" {
 test "a glimpse of one flare in practice makes the next try a replay" {
   set_time_limit(10m)
   tab = open_link(4242, :phone)
-  tab.click("Practice with no countdown")
-  tab.click("Play voyage 4242")
+  start_practice(tab, "Play voyage 4242")
   tab.click("Open the shutters")
-  tab.click("Back to the start")
-  tab.click("Practice with no countdown")
-  tab.click("Play voyage 4242")
+  for label in ["Back to the start", "Practice with no countdown", "Play voyage 4242"] {
+    tab.click(label)
+  }
+
   play_flares(tab, my_spots[..1])
 
   // None of the other flares has been seen, so only the kept voyage says that it's a replay.
@@ -119,7 +112,8 @@ test "once a second tab has shown the sixth flare, the first can't better its re
 
 test "a last flare that was shown elsewhere makes a replay, even in a tab that never heard of it" {
   set_time_limit(3m)
-  tab = open_before_sixth(:briefing)
+  tab = open_link(4242, :phone)
+  store_voyage(tab, my_spots[..5], :briefing)
   continue_at(tab, 6)
   tab.store(:local, seen_key, `{"voyages":[{"number":4242,"flares":6}]}`, is_heard: false)
   play_flares(tab, my_spots[5..])
@@ -187,8 +181,7 @@ test "a record that was refused is saved with its voyage, and a lower total does
   is_practice = each(false, true)
   tab = open_link(4242, :phone)
   tab.set_storage_full(true)
-  if is_practice { tab.click("Practice with no countdown") }
-  tab.click("Play voyage 4242")
+  if is_practice { start_practice(tab, "Play voyage 4242") } else { tab.click("Play voyage 4242") }
   play_flares(tab, my_spots[..5])
   play_flare(tab, my_spots[5])
   tab.set_storage_full(false)

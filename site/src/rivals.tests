@@ -5,12 +5,11 @@ import test_tabs { BrowserTab, css, role, wait }
 import ./helpers {
   click_cell, continue_at, expect_crew_in, open_after_flares, open_against_comet, open_briefing,
   open_challenge, open_link, open_shutters, open_warning, play_flare, play_flares, reload,
-  store_voyage, visit, voyage_key,
+  start_practice, starting_spots, store_voyage, visit, voyage_key,
 }
 import ./rules/challenge { Challenge }
 import ./rules/link { query_for }
 import ./rules/samples { best_spots, cells, comet, my_spots, other_spots }
-import ./rules/shipyard { build_round }
 
 with test_tabs
 
@@ -43,8 +42,7 @@ test "a rival who's brought into a timed flare finds it struck, and stays until 
 test "a rival who's brought into a practice warning is hidden, and the crew can still move" {
   set_time_limit(3m)
   tab = open_link(4242, :phone)
-  tab.click("Practice with no countdown")
-  tab.click("Play voyage 4242")
+  start_practice(tab, "Play voyage 4242")
   open_shutters(tab)
   visit(tab, "/?{query_for(comet)}")
   tab.click("Bring Comet into your voyage")
@@ -82,12 +80,7 @@ test "a kept rival who can't be read, or who's from another voyage, is all that'
   tab = open_against_comet(:phone)
   play_flare(tab, other_spots[0])
   kept = tab.stored(:local, voyage_key) else ""
-  elsewhere = Challenge {
-    ..comet,
-    number: 7,
-    crews: List.filled_by(6, index => build_round(7, index).crew),
-  }
-
+  elsewhere = Challenge { ..comet, number: 7, crews: starting_spots(7, flares: 6) }
   unreadable: List<Text> = ["5", `{"name":[]}`, `{"name":"\ud800","number":1e999}`]
   for rival in unreadable + [json.encode(elsewhere), json.encode(comet)] {
     tab.store(:local, voyage_key, kept.replace(json.encode(comet), rival), is_heard: false)

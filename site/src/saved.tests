@@ -1,13 +1,15 @@
 import test_tabs { css }
 
-import ./helpers { open_after_flares, open_page, open_shutters, seen_key, settings_key, voyage_key }
+import ./helpers {
+  open_after_flares, open_page, open_shutters, seen_key, settings_key, store_best, voyage_key,
+}
 import ./rules/samples { my_spots }
 
 with test_tabs
 
 test "muting lasts, and leaves the record alone" {
   tab = open_page("/", :desktop)
-  tab.store(:local, settings_key, `{"best_total":321}`)
+  store_best(tab, 321)
   tab.click("Mute")
   tab.reload()
   expect tab.attribute("Mute", "aria-pressed") == "true"
@@ -25,7 +27,7 @@ test "damaged storage doesn't stop the game" {
 test "a damaged or impossible voyage is dropped, and the record and the mute button stay" {
   set_time_limit(2m)
   tab = open_after_flares(4242, :phone, my_spots[..1])
-  tab.store(:local, settings_key, `{"best_total":534}`)
+  store_best(tab, 534)
   tab.click("Mute")
   kept = tab.stored(:local, voyage_key) else ""
 

@@ -1,8 +1,8 @@
 import test_tabs { css, wait }
 
 import ./helpers {
-  brace, click_cell, color_at, dose_and_score, drag, expect_crew_in, open_warning, pixel_of,
-  point_at, touch,
+  brace, click_cell, color_at, dose_and_score, drag, expect_crew_in, open_warning, point_at,
+  selected_name, tap, touch,
 }
 import ./rules/cell { Cell }
 import ./rules/samples { cells }
@@ -81,9 +81,7 @@ test "a finger that just misses a tile still gets it" {
   tab = open_warning(1, :phone)
 
   // G9 is free, and the cell to its right is under a tank.
-  pixel = pixel_of(tab, Vector(0.8, 2.0))
-  tab.finger_down(css("#deck"), pixel.x, pixel.y)
-  tab.finger_up()
+  tap(tab, Vector(0.8, 2.0))
   expect_crew_in(tab, [Cell(0, 2)])
 }
 
@@ -95,7 +93,7 @@ test "a drag carries whoever it began on, though a key selects someone else on t
   point_at(tab, cells("G10")[0])
   tab.pointer_up()
   expect_crew_in(tab, cells("G10 H12"))
-  expect tab.texts(css(`.roster [aria-pressed="true"]`)) == ["Bolt"]
+  expect selected_name(tab) == "Bolt"
   brace(tab)
   expect dose_and_score(tab) == ("115.9", "51")
   expect tab.attribute(css(".verdict .stars"), "aria-label") == "0 of 3 stars"

@@ -1,20 +1,19 @@
 // What outlasts storage that fills up and empties, and other tabs that write to it.
-import json
 import random
 import test_tabs { BrowserTab, css, role }
 
 import ./helpers {
-  brace, continue_at, copy_link, open_link, open_shutters, play_flares, reload, settings_key,
-  store_voyage, voyage_key,
+  brace, continue_at, copy_link, first_try, open_link, open_shutters, play_flares, reload,
+  settings_key, start_practice, store_voyage, voyage_json, voyage_key,
 }
-import ./rules/bookmark { Attempt, Bookmark }
+import ./rules/bookmark { Attempt }
 import ./rules/challenge { Challenge }
 import ./rules/link { query_for }
 import ./rules/samples { comet, my_spots }
 
 with test_tabs
 
-fn store_best(tab: BrowserTab, total: Int) {
+fn store_best_and_name(tab: BrowserTab, total: Int) {
   tab.store(:local, settings_key, "\{\"best_total\":{total},\"name\":\"Comet\"}")
 }
 
@@ -42,7 +41,7 @@ test "whenever there's room for a voyage, the best total so far is stored too" {
     tab.set_storage_full(false)
     if rng.below(3) == 0 and tab.stored(:local, settings_key) is none {
       best_elsewhere = [57, 590][rng.below(2)]
-      store_best(tab, best_elsewhere)
+      store_best_and_name(tab, best_elsewhere)
     }
 
     is_full = rng.below(3) > 0
@@ -69,13 +68,8 @@ test "the best is never less than a kept, finished, timed first try, even once t
   tab = open_link(4242, :phone)
   for stored in [57, 590] {
     best = if is_practice or is_replay { stored } else { max(stored, 534) }
-    store_best(tab, stored)
-    tab.store(:local, voyage_key, json.encode(Bookmark {
-      attempt,
-      logged: my_spots,
-      stage: :finished,
-    }))
-
+    store_best_and_name(tab, stored)
+    tab.store(:local, voyage_key, voyage_json(my_spots, :finished, attempt))
     reload(tab)
     expect tab.texts(css(".hint")) == best_line(best)
     tab.click("Play a random voyage")
@@ -102,7 +96,7 @@ test "the home button and a reload ask before they lose a log, and don't if it's
   is_full = each(true, false)
   tab = open_link(4242, :phone)
   tab.set_storage_full(is_full)
-  for label in ["Practice with no countdown", "Play voyage 4242"] { tab.click(label) }
+  start_practice(tab, "Play voyage 4242")
   play_flares(tab, my_spots)
   tab.click("Back to the start")
   expect tab.is_visible("Leave this voyage?") == is_full
@@ -138,8 +132,7 @@ test "on any screen, leaving asks exactly when the scores couldn't be got back" 
     }
   }
 
-  attempt = Attempt { number: 7, is_practice: false, is_replay: false }
-  other = json.encode(Bookmark { attempt, logged: [], stage: :briefing })
+  other = voyage_json([], :briefing, Attempt { ..first_try, number: 7 })
   if fate is :replaced | :replaced_while_frozen {
     tab.hide()
     tab.store(:local, voyage_key, other, is_heard: fate == :replaced)

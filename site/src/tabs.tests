@@ -1,14 +1,13 @@
 // Several tabs of one browser.
-import json
 import test_tabs { css, role, wait }
 
 import ./helpers {
-  click_cell, continue_at, dose_and_score, expect_crew_in, open_after_flares, open_briefing,
-  open_link, open_shutters, open_warning, play_flare, play_flares, store_voyage, voyage_key,
+  click_cell, continue_at, dose_and_score, expect_crew_in, first_try, open_after_flares,
+  open_briefing, open_link, open_shutters, open_warning, play_flare, play_flares, start_practice,
+  starting_spots, store_voyage, voyage_json, voyage_key,
 }
-import ./rules/bookmark { Attempt, Bookmark }
+import ./rules/bookmark { Attempt }
 import ./rules/samples { cells, my_spots }
-import ./rules/shipyard { build_round }
 
 with test_tabs
 
@@ -51,8 +50,7 @@ test "the voyage that started last is kept, and the other tab offers it" {
 test "two tabs can take turns at a practice flare, and no move is lost" {
   set_time_limit(3m)
   first = open_link(4242, :phone)
-  first.click("Practice with no countdown")
-  first.click("Play voyage 4242")
+  start_practice(first, "Play voyage 4242")
   open_shutters(first)
   second = open_link(4242, :phone)
   continue_at(second, 1)
@@ -90,9 +88,12 @@ fn left_by_another_tab() -> Text? {
   (number, is_replay, flares) =
     try each(some((7, false, 3)), some((7, false, 6)), some((4242, true, 1)), none)
 
-  attempt = Attempt { number, is_practice: false, is_replay }
-  logged = List.filled_by(flares, index => build_round(number, index).crew)
-  json.encode(Bookmark { attempt, logged, stage: if flares == 6 { :finished } else { :briefing } })
+  attempt = Attempt { ..first_try, number, is_replay }
+  voyage_json(
+    starting_spots(number, flares),
+    if flares == 6 { :finished } else { :briefing },
+    attempt,
+  )
 }
 
 test "no yes changes what another tab has kept since the question, heard of or not" {
@@ -136,9 +137,7 @@ test "a yes replaces nothing, and says so, if another tab has played on unheard"
   set_time_limit(3m)
   tab = open_after_flares(4242, :phone, my_spots[..1])
   for label in ["Back to the start", "Play a random voyage"] { tab.click(label) }
-  attempt = Attempt { number: 4242, is_practice: false, is_replay: false }
-  played_on = Bookmark { attempt, logged: my_spots[..1], stage: :struck(my_spots[1]) }
-  tab.store(:local, voyage_key, json.encode(played_on), is_heard: false)
+  store_voyage(tab, my_spots[..1], :struck(my_spots[1]), is_heard: false)
   tab.click("Replace it")
   expect tab.is_visible("Another tab has played since, so nothing was replaced.")
   continue_at(tab, 2)

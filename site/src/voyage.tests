@@ -2,7 +2,7 @@ import test_tabs { BrowserTab, css, open_blank_tab, role, wait }
 
 import ./helpers {
   brace, click_cell, expect_crew_in, open_briefing, open_link, open_page, open_shutters,
-  open_warning, settings_key,
+  open_warning, settings_key, start_practice, store_best,
 }
 import ./rules/cell { Cell }
 import ./rules/link { invitation_in, voyage_number }
@@ -75,8 +75,7 @@ fn play_for_a_hundred(tab: BrowserTab) {
 test "a practice voyage sets no record, and its challenge says what it was" {
   set_time_limit(5m)
   tab = open_link(1, :phone)
-  tab.click("Practice with no countdown")
-  tab.click("Play voyage 1")
+  start_practice(tab, "Play voyage 1")
   play_for_a_hundred(tab)
   brace(tab)
   tab.click("Finish the voyage")
@@ -92,7 +91,7 @@ test "a total is a record only if it beats the one that another tab sets meanwhi
   other = each(99, 100, 550)
   tab = open_briefing(1, :phone)
   play_for_a_hundred(tab)
-  tab.store(:local, settings_key, "\{\"best_total\":{other}}", is_heard: false)
+  store_best(tab, other, is_heard: false)
   brace(tab)
   tab.click("Finish the voyage")
   expect tab.is_visible("Your best yet") == (other < 100)
@@ -192,8 +191,7 @@ test "if the browser won't store anything, a reload asks once there are scores t
 
 test "in practice, the flare waits until the crew brace" {
   tab = open_page("/", :desktop)
-  tab.click("Practice with no countdown")
-  tab.click("Play a random voyage")
+  start_practice(tab, "Play a random voyage")
   open_shutters(tab)
   wait(11s)
   expect tab.texts(role(:timer)) == ["∞"]

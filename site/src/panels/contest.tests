@@ -1,7 +1,9 @@
 // The figures here are the owner's, for voyage 4242.
 import test_tabs { BrowserTab, css, wait }
 
-import ../helpers { click_cell, open_against_comet, open_challenge, open_shutters, play_flare }
+import ../helpers {
+  click_cell, open_against_comet, open_challenge, open_shutters, play_flare, start_practice,
+}
 import ../rules/challenge { Challenge }
 import ../rules/samples { comet, my_spots, other_spots }
 
@@ -32,8 +34,7 @@ test "the rival's spots and figures come with the results, and no sooner" {
 test "a winner is named with whichever sides were practice or a replay" {
   set_time_limit(3m)
   tab = open_challenge(Challenge { ..comet, is_replay: true }, :phone)
-  tab.click("Practice with no countdown")
-  tab.click("Play voyage 4242 against Comet")
+  start_practice(tab, "Play voyage 4242 against Comet")
   play_flare(tab, [])
   expect tab.texts(css(".contest p")) == [
     "Comet wins the flare, by 46.3 to 200.0.",

@@ -3,10 +3,9 @@ import test_tabs { BrowserTab, css, open_blank_tab }
 
 import ../helpers {
   continue_at, copy_link, expect_crew_in, open_after_flares, open_against_comet, open_link,
-  play_flare, play_flares, rivals_cells, store_voyage, visit,
+  play_flare, play_flares, rivals_cells, start_practice, starting_spots, store_voyage, visit,
 }
 import ../rules/samples { best_spots, cells, my_spots, other_spots }
-import ../rules/shipyard { build_round }
 
 with test_tabs
 
@@ -78,8 +77,7 @@ test "a friend's answer to my challenge can be brought into my finished voyage" 
   friend = open_blank_tab(browser: "phone")
   friend.resize(390, 760)
   visit(friend, link)
-  friend.click("Practice with no countdown")
-  friend.click("Play voyage 4242 against Comet")
+  start_practice(friend, "Play voyage 4242 against Comet")
   play_flares(friend, other_spots)
   friend.type("Your name", "  <b>Зоя & 星  ")
   answer = copy_link(friend)
@@ -102,11 +100,10 @@ test "a friend's answer to my challenge can be brought into my finished voyage" 
 
 test "the log is headed by the rank that its total has earned" {
   set_time_limit(3m)
-  sat_out = List.filled_by(6, index => build_round(4242, index).crew)
   (spots, rank, total) = each(
     (best_spots, "Admiral of the Shade", "600 of 600"),
     (my_spots, "Chief Shelter Officer", "534 of 600"),
-    (sat_out, "Ship's Sunbather", "0 of 600"),
+    (starting_spots(4242, flares: 6), "Ship's Sunbather", "0 of 600"),
   )
 
   tab = open_link(4242, :phone)
