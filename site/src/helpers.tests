@@ -1,6 +1,6 @@
 // What the page's tests share.
 import json
-import test_tabs { BrowserTab, TestColor, becomes_true, css, open_tab, wait }
+import test_tabs { BrowserTab, TestColor, becomes_true, css, open_tab, role, wait }
 
 import ./rules/bookmark { Attempt, Bookmark, Stage }
 import ./rules/cell { Cell }
@@ -86,6 +86,17 @@ pub fn open_shutters(tab: BrowserTab) {
 pub fn brace(tab: BrowserTab) {
   tab.click("Brace now")
   wait(2s)
+}
+
+pub type Exit = reload | home
+
+pub fn leave_unasked(tab: BrowserTab, exit: Exit) {
+  match exit {
+    :reload => reload(tab)
+    :home => tab.click("Back to the start")
+  }
+
+  expect tab.browser_messages().is_empty() and tab.count(role(:dialog)) == 0
 }
 
 pub fn continue_at(tab: BrowserTab, flare: Int) {

@@ -1,13 +1,15 @@
-// Which voyages set a record, and when.
-import json
-import test_tabs { css, open_blank_tab, wait }
+// Which voyages set a record, and when it's saved, even in storage that's full or damaged.
+import random
+import test_tabs { BrowserTab, css }
 
 import ./helpers {
-  continue_at, open_after_flares, open_briefing, open_link, open_shutters, play_flare, play_flares,
-  reload, seen_key, settings_key, start_practice, store_voyage, visit,
+  brace, click_cell, continue_at, open_after_flares, open_briefing, open_link, open_shutters,
+  play_flare, play_flares, reload, settings_key, start_practice, store_best, store_voyage, visit,
+  voyage_json, voyage_key,
 }
+import ./rules/bookmark { Attempt }
+import ./rules/cell { Cell }
 import ./rules/samples { best_spots, cells, my_spots }
-import ./rules/seen { Seen }
 
 with test_tabs
 
@@ -67,32 +69,46 @@ test "a tab that was discarded in the sixth warning has its record, whether cont
   expect tab.is_visible("Your best voyage: 534 of 600")
 }
 
-test "a briefing alone doesn't spoil a first try" {
-  set_time_limit(10m)
-  tab = open_briefing(4242, :phone)
-  tab.click("Back to the start")
-  tab.click("Play voyage 4242")
-  play_flares(tab, my_spots)
-  expect tab.texts(css(".total, .badge")) == ["534 of 600", "Your best yet"]
+// Scores 100 on the first flare of voyage 1, and sits out the rest, up to the last one's warning.
+fn play_for_a_hundred(tab: BrowserTab) {
+  for index in 0..6 {
+    if index > 0 {
+      brace(tab)
+      tab.click("Next flare")
+    }
+
+    open_shutters(tab)
+    if index == 0 {
+      for spot in [Cell(0, 2), Cell(-4, 1)] { click_cell(tab, spot) }
+    }
+  }
 }
 
-test "a glimpse of one flare in practice makes the next try a replay" {
+test "a practice voyage sets no record, and its challenge says what it was" {
+  set_time_limit(5m)
+  tab = open_link(1, :phone)
+  start_practice(tab, "Play voyage 1")
+  play_for_a_hundred(tab)
+  brace(tab)
+  tab.click("Finish the voyage")
+  expect not tab.is_visible("Your best yet") and tab.stored(:local, settings_key) is none
+  tab.click("Copy a challenge for a friend")
+  expect (tab.copied() else "").contains(
+    "100 of 600 in Safest Spot on the Ship, with no countdown."
+  )
+}
+
+test "a total is a record only if it beats the one that another tab sets meanwhile" {
   set_time_limit(10m)
-  tab = open_link(4242, :phone)
-  start_practice(tab, "Play voyage 4242")
-  tab.click("Open the shutters")
-  for label in ["Back to the start", "Practice with no countdown", "Play voyage 4242"] {
-    tab.click(label)
-  }
-
-  play_flares(tab, my_spots[..1])
-
-  // None of the other flares has been seen, so only the kept voyage says that it's a replay.
-  reload(tab)
-  continue_at(tab, 2)
-  play_flares(tab, my_spots[1..])
-  expect tab.texts(css(".total, .badge")) == ["534 of 600", "A replay: no record"]
-  expect tab.stored(:local, settings_key) is none
+  other = each(99, 100, 550)
+  tab = open_briefing(1, :phone)
+  play_for_a_hundred(tab)
+  store_best(tab, other, is_heard: false)
+  brace(tab)
+  tab.click("Finish the voyage")
+  expect tab.is_visible("Your best yet") == (other < 100)
+  tab.reload()
+  expect tab.is_visible("Your best voyage: {max(other, 100)} of 600")
 }
 
 test "once a second tab has shown the sixth flare, the first can't better its record" {
@@ -108,72 +124,6 @@ test "once a second tab has shown the sixth flare, the first can't better its re
   expect first.texts(css(".total, .badge")) == ["448 of 600", "Your best yet"]
   reload(first)
   expect first.is_visible("Your best voyage: 448 of 600")
-}
-
-test "a last flare that was shown elsewhere makes a replay, even in a tab that never heard of it" {
-  set_time_limit(3m)
-  tab = open_link(4242, :phone)
-  store_voyage(tab, my_spots[..5], :briefing)
-  continue_at(tab, 6)
-  tab.store(:local, seen_key, `{"voyages":[{"number":4242,"flares":6}]}`, is_heard: false)
-  play_flares(tab, my_spots[5..])
-  expect tab.texts(css(".total, .badge")) == ["534 of 600", "A replay: no record"]
-  expect tab.stored(:local, settings_key) is none
-}
-
-test "the first screen says which voyages would be replays, and a continued first try isn't one" {
-  set_time_limit(3m)
-  tab = open_briefing(4242, :phone)
-  other = open_link(4242, :phone)
-  expect tab.count(css(".replay")) == 0 and other.count(css(".replay")) == 0
-  play_flares(tab, my_spots[..1])
-  expect other.texts(css(".replay")) == ["Voyage 4242 would be a replay, and set no record."]
-  continue_at(other, 2)
-  expect other.count(css(".replay")) == 0
-}
-
-test "today's voyage would be a replay until midnight" {
-  set_time_limit(3m)
-
-  // It's 23:00 in Hawaii.
-  tab = open_blank_tab()
-  tab.set_time_zone("Pacific/Honolulu")
-  tab.visit("/")
-  for label in ["Play today's voyage", "Open the shutters", "Back to the start"] {
-    tab.click(label)
-  }
-
-  expect tab.texts(css(".replay")) == ["Today's voyage would be a replay, and set no record."]
-  tab.hide()
-  wait(61m)
-  tab.show()
-  expect tab.count(css(".replay")) == 0
-}
-
-test "a browser that stores nothing still knows a replay, until it's reloaded" {
-  tab = open_link(4242, :phone)
-  tab.set_storage_full(true)
-  for label in ["Play voyage 4242", "Open the shutters", "Back to the start", "Play voyage 4242"] {
-    tab.click(label)
-  }
-
-  expect tab.is_visible("This is a replay, so it sets no record.")
-}
-
-test "the oldest of 1,000 voyages is a replay, until another is shown" {
-  set_time_limit(3m)
-  var seen = Seen {}
-  seen.add(4242, 5)
-  for below in 0..999 { seen.add(Int.max_value() - below, 5) }
-  tab = open_link(4242, :phone)
-  tab.store(:local, seen_key, json.encode(seen))
-  reload(tab)
-  expect tab.texts(css(".replay")) == ["Voyage 4242 would be a replay, and set no record."]
-  for label in ["Play today's voyage", "Open the shutters", "Back to the start"] {
-    tab.click(label)
-  }
-
-  expect tab.texts(css(".replay")) == ["Today's voyage would be a replay, and set no record."]
 }
 
 test "a record that was refused is saved with its voyage, and a lower total doesn't take its place" {
@@ -209,6 +159,84 @@ test "a record that was refused is saved if there's room when its tab is hidden"
   expect other.texts(css(".hint")) == ["Your best voyage: 534 of 600"]
   expect other.texts(css(".panel > button"))
     == ["Play voyage 4242", "Play today's voyage", "Play a random voyage"]
+}
+
+fn store_best_and_name(tab: BrowserTab, total: Int) {
+  tab.store(:local, settings_key, "\{\"best_total\":{total},\"name\":\"Comet\"}")
+}
+
+fn best_line(total: Int) -> List<Text> { ["Your best voyage: {total} of 600"] }
+
+test "a voyage that's given up leaves its record, if there's room by then" {
+  set_time_limit(3m)
+  tab = open_link(4242, :phone)
+  store_voyage(tab, my_spots[..5], :briefing)
+  continue_at(tab, 6)
+  tab.set_storage_full(true)
+  open_shutters(tab)
+  if each(true, false) { tab.click("Brace now") }
+  tab.set_storage_full(false)
+  for label in ["Back to the start", "Leave"] { tab.click(label) }
+  expect open_link(4242, :phone).texts(css(".hint")) == best_line(448)
+}
+
+test "whenever there's room for a voyage, the best total so far is stored too" {
+  set_time_limit(5m)
+  var rng = random.new(each(0..12)), best_elsewhere = 0
+  tab = open_link(4242, :phone)
+  store_voyage(tab, my_spots[..5], :hiding(my_spots[5]))
+
+  // The first of these strikes the last flare, for a total of 534.
+  labels = [
+    "Continue voyage 4242 at flare 6",
+    "Finish the voyage",
+    "Play another voyage",
+    "Open the shutters",
+  ]
+  for label in labels {
+    if rng.below(3) == 0 {
+      tab.set_storage_full(true)
+      tab.click("Mute")
+    }
+
+    tab.set_storage_full(false)
+    if rng.below(3) == 0 and tab.stored(:local, settings_key) is none {
+      best_elsewhere = [57, 590][rng.below(2)]
+      store_best_and_name(tab, best_elsewhere)
+    }
+
+    is_full = rng.below(3) > 0
+    tab.set_storage_full(is_full)
+    if tab.is_visible("Dismiss") { tab.click("Dismiss") }
+    tab.click(label)
+    if not is_full {
+      stored = tab.stored(:local, settings_key) else ""
+      expect stored.contains("\"best_total\":{max(534, best_elsewhere)}")
+      expect stored.contains("Comet") == (best_elsewhere > 0)
+    }
+  }
+
+  tab.set_storage_full(false)
+  reload(tab)
+  expect tab.texts(css(".hint")) == best_line(max(534, best_elsewhere))
+}
+
+test "the best is never less than a kept, finished, timed first try, even once that's replaced" {
+  set_time_limit(5m)
+  (is_practice, is_replay, is_record) =
+    each((false, false, true), (false, false, false), (true, false, false), (false, true, false))
+  attempt = Attempt { number: 4242, is_practice, is_replay, is_record }
+  tab = open_link(4242, :phone)
+  for stored in [57, 590] {
+    best = if is_practice or is_replay { stored } else { max(stored, 534) }
+    store_best_and_name(tab, stored)
+    tab.store(:local, voyage_key, voyage_json(my_spots, :finished, attempt))
+    reload(tab)
+    expect tab.texts(css(".hint")) == best_line(best)
+    tab.click("Play a random voyage")
+    reload(tab)
+    expect tab.texts(css(".hint")) == best_line(best)
+  }
 }
 
 test "a damaged best total comes back from the kept voyage, and outlasts it" {

@@ -1,11 +1,12 @@
+// Playing a voyage through, from flare to flare.
 import test_tabs { BrowserTab, css, open_blank_tab, role, wait }
 
 import ./helpers {
   brace, click_cell, expect_crew_in, open_briefing, open_link, open_page, open_shutters,
-  open_warning, settings_key, start_practice, store_best,
+  open_warning, start_practice,
 }
 import ./rules/cell { Cell }
-import ./rules/link { invitation_in, voyage_number }
+import ./rules/link { invitation_in }
 import ./rules/shipyard { build_round }
 
 with test_tabs
@@ -55,48 +56,6 @@ test "a whole voyage ends in a log of its six flares" {
 
   tab.reload()
   expect tab.is_visible("Your best voyage: 490 of 600")
-}
-
-// Scores 100 on the first flare of voyage 1, and sits out the rest, up to the last one's warning.
-fn play_for_a_hundred(tab: BrowserTab) {
-  for index in 0..6 {
-    if index > 0 {
-      brace(tab)
-      tab.click("Next flare")
-    }
-
-    open_shutters(tab)
-    if index == 0 {
-      for spot in [Cell(0, 2), Cell(-4, 1)] { click_cell(tab, spot) }
-    }
-  }
-}
-
-test "a practice voyage sets no record, and its challenge says what it was" {
-  set_time_limit(5m)
-  tab = open_link(1, :phone)
-  start_practice(tab, "Play voyage 1")
-  play_for_a_hundred(tab)
-  brace(tab)
-  tab.click("Finish the voyage")
-  expect not tab.is_visible("Your best yet") and tab.stored(:local, settings_key) is none
-  tab.click("Copy a challenge for a friend")
-  expect (tab.copied() else "").contains(
-    "100 of 600 in Safest Spot on the Ship, with no countdown."
-  )
-}
-
-test "a total is a record only if it beats the one that another tab sets meanwhile" {
-  set_time_limit(10m)
-  other = each(99, 100, 550)
-  tab = open_briefing(1, :phone)
-  play_for_a_hundred(tab)
-  store_best(tab, other, is_heard: false)
-  brace(tab)
-  tab.click("Finish the voyage")
-  expect tab.is_visible("Your best yet") == (other < 100)
-  tab.reload()
-  expect tab.is_visible("Your best voyage: {max(other, 100)} of 600")
 }
 
 // Sits out a voyage. For each flare, this gives the crew's dose, the best dose and the best spots.
@@ -149,46 +108,6 @@ test "a double click on Next flare doesn't skip one" {
   expect tab.is_visible("Flare 2 of 6") and tab.is_visible("Open the shutters")
 }
 
-test "leaving a voyage part way asks first, if the browser won't store it" {
-  tab = open_warning(1, :desktop)
-  tab.set_storage_full(true)
-  brace(tab)
-  tab.click("Back to the start")
-  tab.click("Stay")
-  tab.click("Next flare")
-  tab.click("Back to the start")
-  tab.click("Leave")
-  tab.click("Play voyage 1")
-  expect tab.is_visible("Flare 1 of 6")
-}
-
-test "if the browser won't store anything, a reload asks once there are scores to lose" {
-  set_time_limit(3m)
-  tab = open_link(1, :desktop)
-  tab.set_storage_full(true)
-  tab.click("Play voyage 1")
-  open_shutters(tab)
-  tab.reload()
-  expect tab.browser_messages().is_empty()
-
-  // These stop at the results, the next briefing, the next warning and the first screen.
-  routes: List<(List<Text>, Size)> = [
-    ([], 1),
-    (["Next flare"], 1),
-    (["Next flare", "Open the shutters"], 1),
-    (["Back to the start", "Leave"], 0),
-  ]
-
-  (clicks, questions) = routes[each(0..routes.size)]
-  tab.set_frame_rate(4)
-  tab.click("Play voyage 1")
-  open_shutters(tab)
-  brace(tab)
-  for label in clicks { tab.click(label) }
-  tab.reload()
-  expect tab.browser_messages() == List.filled(questions, Text("Leave site?"))
-}
-
 test "in practice, the flare waits until the crew brace" {
   tab = open_page("/", :desktop)
   start_practice(tab, "Play a random voyage")
@@ -197,26 +116,4 @@ test "in practice, the flare waits until the crew brace" {
   expect tab.texts(role(:timer)) == ["∞"]
   brace(tab)
   expect tab.is_visible("Next flare")
-}
-
-test "today's voyage goes by the player's own date" {
-  // The test's clock says 09:00 UTC on March 1, when it's still February in Hawaii.
-  tab = open_blank_tab()
-  tab.set_time_zone("Pacific/Honolulu")
-  tab.visit("/")
-  tab.click("Play today's voyage")
-  expect build_round(20270228, 0).crew != build_round(20270301, 0).crew
-  expect_crew_in(tab, build_round(20270228, 0).crew)
-}
-
-test "a link that names no real voyage offers today's" {
-  expect ["", "0", "-3", "abc", "99999999999999999999"].all(text => voyage_number(text) is none)
-  tab = open_page("/?voyage=abc", :desktop)
-  expect tab.texts(css(".go")) == ["Play today's voyage"]
-}
-
-test "a link with the largest number still plays" {
-  tab = open_link(Int.max_value(), :desktop)
-  tab.click("Play voyage {Int.max_value()}")
-  expect_crew_in(tab, build_round(Int.max_value(), 0).crew)
 }

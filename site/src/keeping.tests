@@ -1,27 +1,44 @@
-import test_tabs { css }
+// The kept voyage, in storage that's old, damaged or full.
+import test_tabs { css, open_blank_tab }
 
 import ./helpers {
-  open_after_flares, open_page, open_shutters, seen_key, settings_key, store_best, voyage_key,
+  continue_at, dose_and_score, expect_crew_in, open_after_flares, open_shutters, play_flares,
+  store_best, visit, voyage_key,
 }
-import ./rules/samples { my_spots }
+import ./rules/samples { cells, my_spots }
 
 with test_tabs
 
-test "muting lasts, and leaves the record alone" {
-  tab = open_page("/", :desktop)
-  store_best(tab, 321)
-  tab.click("Mute")
-  tab.reload()
-  expect tab.attribute("Mute", "aria-pressed") == "true"
-  expect tab.is_visible("Your best voyage: 321 of 600")
-}
+test "what a browser has already stored still opens, under the same names and in the same layouts" {
+  set_time_limit(10m)
+  tab = open_blank_tab()
+  tab.store(:local, "safest-spot", `{"best_total":321,"is_muted":true,"name":"Comet"}`)
+  tab.store(
+    :local,
+    "safest-spot-seen",
+    `{"voyages":[{"number":4242,"flares":1},{"number":7,"flares":6}]}`,
+  )
+  tab.store(
+    :local,
+    "safest-spot-voyage",
+    `{"attempt":{"number":4242,"is_practice":false,"is_replay":false,"is_record":false},`
+      + `"logged":[],"stage":{"struck":[{"column":0,"row":3},{"column":1,"row":1}]}}`,
+  )
 
-test "damaged storage doesn't stop the game" {
-  tab = open_page("/", :desktop)
-  tab.store(:local, settings_key, `{"best_total":-5`)
-  tab.reload()
-  tab.click("Play today's voyage")
-  expect tab.is_visible("Flare 1 of 6")
+  tab.resize(390, 760)
+  visit(tab, "/?voyage=7")
+  expect tab.attribute("Mute", "aria-pressed") == "true"
+  expect tab.texts(css(".replay, .hint"))
+    == ["Voyage 7 would be a replay, and set no record.", "Your best voyage: 321 of 600"]
+
+  continue_at(tab, 1)
+  expect_crew_in(tab, cells("G10 H8"))
+  expect dose_and_score(tab) == ("36.7", "100")
+  expect tab.texts(css(".verdict")) == ["The safest spots on the ship!"]
+  tab.click("Next flare")
+  play_flares(tab, my_spots[1..])
+  expect tab.texts(css(".total, .badge")) == ["540 of 600", "Your best yet"]
+  expect tab.value("Your name") == "Comet"
 }
 
 test "a damaged or impossible voyage is dropped, and the record and the mute button stay" {
@@ -61,15 +78,4 @@ test "once storage has room again, the next move keeps the whole voyage" {
   tab.reload()
   expect tab.browser_messages().is_empty()
   expect tab.texts(css(".go")) == ["Continue voyage 4242 at flare 2"]
-}
-
-test "if the list of what's been seen is damaged, the kept voyage's flares still count" {
-  set_time_limit(3m)
-  tab = open_after_flares(4242, :phone, my_spots[..1])
-  tab.store(:local, seen_key, `{"voyages":[{"num`)
-  tab.reload()
-  expect tab.texts(css(".replay")) == ["Voyage 4242 would be a replay, and set no record."]
-  tab.click("Play voyage 4242")
-  tab.click("Replace it")
-  expect tab.texts(css(".replay")) == ["This is a replay, so it sets no record."]
 }
