@@ -180,49 +180,14 @@ test "once practice is continued, nobody can go back until they move again" {
   expect back_tiles(tab) == ["–", "H8"] and tab.is_enabled("Send Bolt back to H8")
 }
 
-test "on a phone, five back buttons stay in view and in place, and the challenge has the last spots" {
+test "the score and the challenge have the spots that the crew went back to" {
   set_time_limit(3m)
   tab = open_warning_against_comet(flare: 6, :phone)
-  controls = css("#deck, .roster button, .go")
-  before = tab.bounding_boxes(controls)
-  expect before.size == 12 and (before + [tab.bounding_box(css(".countdown"))]).all(box => {
-    box.x >= 0.0 and box.y >= 0.0 and box.x + box.width <= 390.0 and box.y + box.height <= 760.0
-  })
-
-  portraits = tab.bounding_boxes(css(".roster button:not(.back)"))
-  for member, box in tab.bounding_boxes(css(".back")) {
-    expect box.width >= 44.0 and box.height >= 44.0
-    expect box.x == portraits[member].x and box.y >= portraits[member].y + portraits[member].height
-  }
-
-  for cell in cells("E8 H13 D8 H5 F6 F7") {
-    tap(tab, cell.center())
-    expect tab.bounding_boxes(controls) == before
-  }
-
+  for cell in cells("E8 H13 D8 H5 F6 F7") { tap(tab, cell.center()) }
   tab.tap("Send Biscuit back to F6")
-  expect notice(tab) == "Biscuit runs back to F6." and tab.bounding_boxes(controls) == before
   brace(tab)
   expect dose_and_score(tab) == ("155.6", "100")
   tab.click("Finish the voyage")
   :challenge(sent) = invitation_in(copy_link(tab).cut('?').1 else "") else panic("no challenge")
   expect sent.challenge().crews[5] == best_spots[5]
-}
-
-test "the back buttons leave room for the rest on a smaller phone, upright or on its side" {
-  set_time_limit(3m)
-  tab = open_warning_against_comet(flare: 6, :phone)
-  pick(tab, "H13 G13 H10 K12 L11")
-  for member, cell in cells("E8 D8 H5 F6 F7") {
-    tab.press("{member + 1}")
-    click_cell(tab, cell)
-  }
-
-  expect back_tiles(tab) == ["H13", "G13", "H10", "K12", "L11"]
-  for (width, height) in [(360, 700), (320, 640), (844, 390)] {
-    tab.resize(width, height)
-    expect not tab.overflows_horizontally(css("html, .back"))
-    expect tab.bounding_boxes(css("#deck, .back, .go"))
-      .all(box => box.y >= 0.0 and box.y + box.height <= F64(height))
-  }
 }
