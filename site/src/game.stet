@@ -39,7 +39,7 @@ pub var notice = ""
 pub var figures: List<Vector> = @round.crew.map(cell => cell.center())
 
 // Puts a new round behind the shutters.
-pub fn begin(next: Round, is_timed: Bool) { load(Play(next, is_timed)) }
+pub fn begin(next: Round, has_countdown: Bool) { load(Play(next, has_countdown)) }
 
 // Shows the results of a round that's over.
 pub fn show(finished: Round) {

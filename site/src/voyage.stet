@@ -8,6 +8,7 @@ import ./rules/logbook { Logbook }
 import ./rules/rival { Rival }
 import ./rules/shipyard { build_round, solved_example }
 import ./stored/sightings
+import ./wording { Manner }
 
 pub type Screen = welcome | flare | log
 
@@ -22,6 +23,8 @@ pub live is_last_flare = @level_index == levels.size - 1
 // A briefing gives warning, though it's opening the shutters that makes the voyage a replay.
 pub live is_replay = @attempt.is_replay
   or (game.phase == :briefing and sightings.has_seen(@attempt.number, @level_index))
+
+pub live manner = Manner(@attempt.is_practice, @is_replay)
 
 pub var log = Logbook()
 pub live total_score = @log.total_score()
@@ -78,7 +81,7 @@ pub fn resume(left: Bookmark, take against: Rival?) {
 fn brief(index: Size) {
   @screen = :flare
   @level_index = index
-  game.begin(build_round(@attempt.number, index), is_timed: not @attempt.is_practice)
+  game.begin(build_round(@attempt.number, index), @attempt.has_countdown())
 }
 
 pub fn mark_as_replay() { @attempt.is_replay = true }

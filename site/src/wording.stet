@@ -1,4 +1,4 @@
-// How the page writes the rules' numbers.
+// How the page words the rules' numbers, and how a voyage was played.
 import ./rules/score { Score }
 import ./rules/shielding { Dose }
 import ./rules/tank { Centimeters }
@@ -23,11 +23,36 @@ pub fn water_sum(layers: [Centimeters]) -> Text {
 
 expect water_sum([5, 100]) == "0.05 + 1.00 = 1.05 m"
 
-// How a voyage was played, to end a sentence. It's empty for a timed first try.
-pub fn manner(is_practice: Bool, is_replay: Bool) -> Text {
-  replay = if is_replay { ", on a replay" } else { "" }
-  pace = if is_practice { ", with no countdown" } else { "" }
-  "{replay}{pace}"
+// How a voyage was played. Nothing is said of a timed first try.
+pub type Manner = first_try | practice | replay | practice_replay
+
+pub table Manner.new(is_practice: Bool, is_replay: Bool) -> Manner {
+  false | false => :first_try
+  true  | false => :practice
+  false | true  => :replay
+  true  | true  => :practice_replay
+}
+
+// This ends a sentence such as "Comet scored 534 of 600".
+pub table after_total(manner: Manner) -> Str {
+  :first_try       => ""
+  :practice        => ", with no countdown"
+  :replay          => ", on a replay"
+  :practice_replay => ", on a replay, with no countdown"
+}
+
+// This follows "Voyage 4242" on the log, which has a badge for a replay.
+pub table after_number(manner: Manner) -> Str {
+  :first_try or :replay         => ""
+  :practice or :practice_replay => ", with no countdown"
+}
+
+// This follows "Comet played", wherever a winner is named.
+pub table after_played(manner: Manner) -> Str? {
+  :first_try       => none
+  :practice        => "in practice, with no countdown"
+  :replay          => "on a replay"
+  :practice_replay => "on a replay, in practice with no countdown"
 }
 
 pub table verdict(score: Score) -> Str {

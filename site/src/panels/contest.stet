@@ -3,7 +3,7 @@ import ../cast { character }
 import ../rules/contest { Standing, Tally }
 import ../rules/rival { Rival }
 import ../voyage
-import ../wording { units }
+import ../wording { Manner, after_played, units }
 
 // Who won the flare on the screen, and both totals up to it.
 pub view FlareWinner() {
@@ -68,21 +68,14 @@ fn margin(winner: Tally, loser: Tally) -> Text {
 
 // This goes wherever a winner is named.
 view Manners(rival: Rival) {
-  <Manner name="You" is_practice={voyage.attempt.is_practice} is_replay={voyage.is_replay}/>
-  <Manner name={rival.name()} is_practice={rival.is_practice()} is_replay={rival.is_replay()}/>
+  <MannerNote name="You" manner={voyage.manner}/>
+  <MannerNote name={rival.name()} manner={Manner(rival.is_practice(), rival.is_replay())}/>
 }
 
-view Manner(name: Str, is_practice: Bool, is_replay: Bool) {
-  how = advantage(is_practice, is_replay) else return
+view MannerNote(name: Str, manner: Manner) {
+  how = after_played(manner) else return
 
   <p class="manner"><bdi>{name}</bdi> " played {how}."</p>
-}
-
-table advantage(is_practice: Bool, is_replay: Bool) -> Str? {
-  false | false => none
-  true  | false => "in practice, with no countdown"
-  false | true  => "on a replay"
-  true  | true  => "on a replay, in practice with no countdown"
 }
 
 pub view RivalCrew() {

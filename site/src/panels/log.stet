@@ -7,7 +7,7 @@ import ../rules/levels { levels, top_total }
 import ../rules/score { Score }
 import ../stored/best
 import ../voyage
-import ../wording { rank_title }
+import ../wording { after_number, rank_title }
 import ./probe { Probe }
 import ./results { Comparisons }
 import ./share { Share }
@@ -23,9 +23,7 @@ pub view ShipsLog() {
 
   <hgroup>
     <h2>{rank_title(voyage.total_score / levels.size)}</h2>
-    <p>
-      "Voyage {voyage.attempt.number}" if voyage.attempt.is_practice { ", with no countdown" }
-    </p>
+    <p>"Voyage {voyage.attempt.number}{after_number(voyage.manner)}"</p>
   </hgroup>
   <div class="row">
     <p class="total"><b>"{voyage.total_score}"</b>" of {top_total}"</p>

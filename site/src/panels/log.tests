@@ -2,9 +2,11 @@
 import test_tabs { BrowserTab, css, open_blank_tab }
 
 import ../helpers {
-  continue_at, copy_link, expect_crew_in, open_after_flares, open_against_comet, open_link,
-  play_flare, play_flares, rivals_cells, start_practice, starting_spots, store_voyage, visit,
+  continue_at, copy_link, expect_crew_in, first_try, open_after_flares, open_against_comet,
+  open_link, play_flare, play_flares, rivals_cells, start_practice, starting_spots, store_voyage,
+  visit, voyage_json, voyage_key,
 }
+import ../rules/bookmark { Attempt }
 import ../rules/samples { best_spots, cells, my_spots, other_spots }
 
 with test_tabs
@@ -110,4 +112,22 @@ test "the log is headed by the rank that its total has earned" {
   store_voyage(tab, spots, :finished)
   tab.click("Open the log of voyage 4242")
   expect tab.texts(css("h2, .total")) == [rank, total]
+}
+
+test "the log and its challenge say how the voyage was played" {
+  set_time_limit(3m)
+  (is_practice, is_replay, heading, boast) = each(
+    (false, false, "Voyage 4242", "the Ship. Try"),
+    (true, false, "Voyage 4242, with no countdown", "the Ship, with no countdown. Try"),
+    (false, true, "Voyage 4242", "the Ship, on a replay. Try"),
+    (true, true, "Voyage 4242, with no countdown", "the Ship, on a replay, with no countdown. Try"),
+  )
+
+  tab = open_link(4242, :phone)
+  attempt = Attempt { ..first_try, is_practice, is_replay }
+  tab.store(:local, voyage_key, voyage_json(my_spots, :finished, attempt))
+  tab.click("Open the log of voyage 4242")
+  expect tab.texts(css("hgroup p")) == [heading]
+  tab.click("Copy a challenge for a friend")
+  expect (tab.copied() else "").contains(boast)
 }

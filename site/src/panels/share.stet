@@ -8,7 +8,7 @@ import ../rules/link { query_for }
 import ../rules/name { longest_name, tidy_name }
 import ../stored/settings
 import ../voyage
-import ../wording { manner }
+import ../wording { after_total }
 
 pub view Share() {
   var name = settings.name
@@ -33,7 +33,7 @@ pub view Share() {
 fn copy_challenge(name: Str) {
   query = query_for(Challenge(voyage.attempt, voyage.log, name))
   link = "{window.location.origin}{window.location.pathname}?{query}"
-  how = manner(voyage.attempt.is_practice, voyage.is_replay)
+  how = after_total(voyage.manner)
   boast = "I scored {voyage.total_score} of {top_total} in Safest Spot on the Ship{how}."
   if await Clipboard.write("{boast} Try the same decks: {link}") {
     toasts.show("Copied your score, and a link to play against your crew.", kind: :success)

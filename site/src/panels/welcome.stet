@@ -5,7 +5,7 @@ import ../rules/rival { Rival }
 import ../stored/best
 import ../stored/kept
 import ../stored/sightings
-import ../wording { manner }
+import ../wording { Manner, after_total }
 import ./legend { Legend }
 import ./probe { Probe }
 
@@ -74,10 +74,11 @@ view LinkedVoyage(number: Int, is_main: Bool) {
 
 view ChallengeOffer(rival: Rival, is_main: Bool) {
   number = rival.number()
+  how = after_total(Manner(rival.is_practice(), rival.is_replay()))
 
   <p class="challenge">
     <bdi>{rival.name()}</bdi> " scored " <b>"{rival.total_score()}"</b>
-    " of {top_total}{manner(rival.is_practice(), rival.is_replay())}."
+    " of {top_total}{how}."
   </p>
   if kept.bookmark is some(bookmark) and bookmark.attempt.number == number {
     <button on.click={controls.resume(newcomer: rival)}>

@@ -13,6 +13,8 @@ import ./shipyard { build_round }
 // One go at a voyage's decks.
 pub data Attempt { number: Int, is_practice: Bool, is_replay: Bool, is_record: Bool = false }
 
+pub fn Attempt.has_countdown(self) -> Bool { not @is_practice }
+
 // What comes after the flares that have been logged.
 pub type Stage = briefing | hiding(crew: List<Cell>) | struck(crew: List<Cell>) | finished
 
@@ -37,7 +39,7 @@ pub fn Bookmark.new(attempt: Attempt, log: Logbook, phase: Phase, crew: [Cell]) 
 // A timed flare doesn't wait for a player who has left.
 pub fn Bookmark.after_leaving(self) -> Bookmark {
   match @stage {
-    :hiding(crew) if not @attempt.is_practice => Bookmark { ..self, stage: :struck(crew) }
+    :hiding(crew) if @attempt.has_countdown() => Bookmark { ..self, stage: :struck(crew) }
     else => self
   }
 }
@@ -102,12 +104,12 @@ pub fn Bookmark.restore(self) -> Restored? {
   log = try restore_log(@attempt.number, @logged)
   if log.is_full() != (@stage is :finished) { return none }
 
-  (number, due, is_timed) = (@attempt.number, @logged.size, not @attempt.is_practice)
+  (number, due, has_countdown) = (@attempt.number, @logged.size, @attempt.has_countdown())
   play = match @after_leaving().stage {
-    :briefing => Play(build_round(number, due), is_timed)
+    :briefing => Play(build_round(number, due), has_countdown)
     :hiding(crew) => Play.in_practice(try placed_round(number, due, crew))
-    :struck(crew) => Play.finished(try placed_round(number, due, crew), has_countdown: is_timed)
-    :finished => Play.finished(log.entries[due - 1].round, has_countdown: is_timed)
+    :struck(crew) => Play.finished(try placed_round(number, due, crew), has_countdown)
+    :finished => Play.finished(log.entries[due - 1].round, has_countdown)
   }
 
   Restored { log, play }
@@ -116,7 +118,7 @@ pub fn Bookmark.restore(self) -> Restored? {
 // Only a timed first try can set a record, and only once its last flare has struck.
 fn Bookmark.may_be_record(self) -> Bool {
   struck = @logged.size + if @stage is :struck(_) { 1 } else { 0 }
-  struck == levels.size and not @attempt.is_practice and not @attempt.is_replay
+  struck == levels.size and @attempt.has_countdown() and not @attempt.is_replay
 }
 
 // The total to set against the best one, from when the last flare strikes.
