@@ -39,7 +39,7 @@
   min-height: 100dvh;
 }
 
-.stage { position: sticky; top: 0.5rem; bottom: 0.5rem; container-type: inline-size }
+.deck-area { position: sticky; top: 0.5rem; bottom: 0.5rem; container-type: inline-size }
 
 canvas { display: block; width: 100%; height: auto; aspect-ratio: 1 }
 
@@ -48,7 +48,7 @@ canvas { display: block; width: 100%; height: auto; aspect-ratio: 1 }
 #deck.live { cursor: pointer }
 
 /* Once the browser takes one finger for a scroll, it reports no other until they've all lifted. */
-.stage:has(.live) { touch-action: none }
+.deck-area:has(.live) { touch-action: none }
 
 .overlay {
   position: absolute;
@@ -403,7 +403,7 @@ button.go:active:enabled { translate: 0 3px; box-shadow: 0 1px 0 var(--sun-shade
     padding: 0.25rem 0 1rem;
   }
 
-  .stage {
+  .deck-area {
     position: relative;
     inset: auto;
     width: min(100%, var(--deck-height));

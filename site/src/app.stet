@@ -3,6 +3,7 @@ import widgets/dialog
 import widgets/toasts
 
 import ./controls
+import ./deck_canvas { DeckCanvas }
 import ./game
 import ./keys
 import ./leaving
@@ -18,7 +19,6 @@ import ./rules/play { Play }
 import ./rules/rival { Rival }
 import ./rules/round { Round }
 import ./rules/shipyard
-import ./stage { Stage }
 import ./stored/best
 import ./stored/kept
 import ./stored/settings
@@ -52,8 +52,8 @@ claim never uses Rival.challenge except [kept.store, kept.catch_up]
 
 view Page() {
   <main class="game dark" on.keydown={keys.press(event)}>
-    <div class="stage">
-      <Stage/>
+    <div class="deck-area">
+      <DeckCanvas/>
       if game.phase == :briefing { <AlarmButton/> }
     </div>
     <div class="panel">

@@ -6,8 +6,7 @@ import ./cell { Cell }
 import ./levels { levels }
 import ./logbook { Logbook }
 import ./play { Phase, Play }
-import ./ranking { is_placement }
-import ./round { Round }
+import ./rebuild { crew_fits, has_logged, is_flare, placed_round, restore_log }
 import ./shipyard { build_round }
 
 // One go at a voyage's decks.
@@ -61,23 +60,14 @@ pub fn Bookmark.has_shown(self, number: Int, level_index: Size) -> Bool {
 // `play` is the flare that the log is waiting for, or the last one if the log is full.
 pub data Restored { log: Logbook, play: Play }
 
-// The whole crew of this flare are in different free cells of its deck.
-pub spec fn fits(number: Int, level_index: Size, crew: [Cell]) -> Bool {
-  start = build_round(number, level_index)
-  crew.size == start.crew.size and is_placement(start.deck, crew)
-}
-
-spec fn is_flare(round: Round, number: Int, level_index: Size) -> Bool {
-  start = build_round(number, level_index)
-  identical(round.deck, start.deck) and round.crew.size == start.crew.size
-}
-
 spec fn Bookmark.is_possible(self) -> Bool {
   @attempt.number >= 1
     and (if @attempt.is_record { @may_be_record() })
     and (if @stage is :finished { @logged.size == 6 } else { @logged.size < 6 })
-    and (every at in 0..@logged.size { fits(@attempt.number, at, @logged[at]) })
-    and (if @stage is :hiding(crew) | :struck(crew) { fits(@attempt.number, @logged.size, crew) })
+    and (every at in 0..@logged.size { crew_fits(@attempt.number, at, @logged[at]) })
+    and (if @stage is :hiding(crew) | :struck(crew) {
+      crew_fits(@attempt.number, @logged.size, crew)
+    })
 }
 
 // The voyage as it continues. This is none if no play could have produced the bookmark.
@@ -138,33 +128,6 @@ pub fn Bookmark.total_for_record(self) -> u16? {
   var restored = try @restore()
   _ = restored.log.record(@logged.size, restored.play)
   u16(restored.log.total_score())
-}
-
-pub spec fn has_logged(log: Logbook, number: Int, logged: [List<Cell>]) -> Bool {
-  log.entries.size == logged.size and every at in 0..logged.size {
-    log.entries[at].round.crew == logged[at] and is_flare(log.entries[at].round, number, at)
-  }
-}
-
-pub fn restore_log(number: Int, logged: [List<Cell>]) -> Logbook? {
-  claim (result is not none)
-    == (logged.size <= 6 and every at in 0..logged.size { fits(number, at, logged[at]) })
-  claim if result is some(log) { has_logged(log, number, logged) }
-
-  if logged.size > levels.size { return none }
-  var log = Logbook()
-  for index, crew in logged {
-    _ = log.record(index, Play.finished(try placed_round(number, index, crew)))
-  }
-
-  log
-}
-
-fn placed_round(number: Int, level_index: Size, crew: [Cell]) -> Round? {
-  claim (result is not none) == fits(number, level_index, crew)
-  claim if result is some(round) { round.crew == crew and is_flare(round, number, level_index) }
-
-  build_round(number, level_index).with_crew_in(crew)
 }
 
 // Wherever a voyage is left, it can be continued with the same log, and a flare that had opened has

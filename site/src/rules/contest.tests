@@ -1,6 +1,6 @@
 // The figures here are the owner's, for voyage 4242.
-import ./bookmark { restore_log }
 import ./cell { Cell }
+import ./rebuild { restore_log }
 import ./rival { Rival }
 import ./samples { best_spots, cells, comet, my_spots, other_spots }
 import ./shipyard { build_round }

@@ -1,10 +1,10 @@
 // The sender of a challenge, whose crew the player is up against.
-import ./bookmark { fits, has_logged, restore_log }
 import ./challenge { Challenge }
 import ./contest { Duel }
 import ./logbook { Logbook }
 import ./name { tidy_name }
 import ./play { Phase }
+import ./rebuild { crew_fits, has_logged, restore_log }
 import ./round { Round }
 
 // Other files can't read these fields, so no view can look ahead in the rival's log.
@@ -18,7 +18,7 @@ pub fn Rival.of(sent: Challenge) -> Rival? {
     == (sent.number >= 1
       and sent.name == tidy_name(sent.name)
       and sent.crews.size == 6
-      and every at in 0..6 { fits(sent.number, at, sent.crews[at]) })
+      and every at in 0..6 { crew_fits(sent.number, at, sent.crews[at]) })
   claim if result is some(rival) { rival.sent == sent }
 
   if sent.number < 1 or sent.name != tidy_name(sent.name) { return none }
@@ -57,7 +57,7 @@ pub fn Rival.duels(self, mine: Logbook, phase: Phase, round: Round) -> List<Duel
   // The crew that's shown is the one that was sent, whole and in different free cells.
   claim every at in 0..result.size {
     result[at].their_spots.map(spot => spot.cell) == @sent.crews[at]
-      and fits(@sent.number, at, @sent.crews[at])
+      and crew_fits(@sent.number, at, @sent.crews[at])
   }
 
   var struck = mine.entries.map(entry => entry.round)

@@ -51,14 +51,14 @@ fn aim_beams(edit rng: Rng, strengths: [Strength]) -> List<Beam> {
 fn add_tank(edit tanks: List<Tank>, propose: fn() -> Tank) {
   for _ in 0..tries_per_tank {
     tank = propose()
-    if fits(tank, tanks) {
+    if tank_fits(tank, tanks) {
       tanks.push(tank)
       return
     }
   }
 }
 
-fn fits(tank: Tank, others: [Tank]) -> Bool {
+fn tank_fits(tank: Tank, others: [Tank]) -> Bool {
   not others.any(other => swallows(tank, other))
     and outline(tank).all(point => has_room(point, others))
 }

@@ -19,7 +19,7 @@ var holds = Map<Int, Hold>()
 // The time of the latest frame, in milliseconds, unless the tab has been hidden since.
 var last_frame: F64? = none
 
-pub view Stage() {
+pub view DeckCanvas() {
   <canvas
     id="deck"
     class.live={game.phase is :opening | :warning}
