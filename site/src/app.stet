@@ -47,6 +47,8 @@ claim before best.save_if_higher(total) {
   any Bookmark.total_for_record returned allowed { allowed == total }
 }
 
+claim never uses best.save_highest except [best.save_if_higher, best.save_refused_record]
+
 // A rival's spots leave it only for storage, or in the flares that have struck.
 claim never uses Rival.challenge except [kept.store, kept.catch_up]
 
